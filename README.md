@@ -1,0 +1,2 @@
+# Frogs and the Rubbed Rod
+A static electricity puzzle for the terminal.

@@ -1,0 +1,79 @@
+// The fixed part of a tabletop: its squares, and what each one is covered with.
+
+// Columns count from the left and rows from the top. A square may be off the table.
+pub data Square { column: Int, row: Int }
+
+pub table Direction | across: Int | downward: Int | arrow: Str {
+  up                | 0           | -1            | "↑"
+  down              | 0           | 1             | "↓"
+  left              | -1          | 0             | "←"
+  right             | 1           | 0             | "→"
+}
+
+pub fn Square.next(self, direction: Direction) -> Square {
+  Square { column: @column + direction.across, row: @row + direction.downward }
+}
+
+// Counts the hops between two squares.
+pub fn Square.distance(self, other: Square) -> Int {
+  (@column - other.column).abs() + (@row - other.row).abs()
+}
+
+// `symbol` stands for the surface in a level's map.
+pub table Surface | symbol: Char | is_metal: Bool {
+  wood            | '.'          | false
+  foil            | '='          | true
+  glass           | '/'          | false
+  tray            | '#'          | true
+}
+
+pub type Board { pub readonly columns: Size, pub readonly rows: Size, surfaces: List<Surface> }
+  where surfaces.size == columns * rows
+
+// The map has a line for each row. Maps are part of the program, so a bad one is a bug.
+pub fn Board.new(map: Str) -> Board {
+  lines = map.lines()
+  columns = lines.first()?.size else panic("a map has no rows")
+  var surfaces = List<Surface>()
+  for line in lines {
+    if line.size != columns { panic("a map's rows differ in length") }
+    for symbol in line.chars {
+      surface = Surface.all.first_where(known => known.symbol == symbol)
+        else panic("a map has an unknown symbol")
+      surfaces.push(surface)
+    }
+  }
+
+  Board { columns, rows: lines.size, surfaces }
+}
+
+pub fn Board.has(self, square: Square) -> Bool {
+  0 <= square.column < @columns and 0 <= square.row < @rows
+}
+
+pub fn Board.surface(self, square: Square) -> Surface {
+  require @has(square)
+
+  @surfaces[square.row * @columns + square.column]
+}
+
+// Lists the squares in reading order.
+pub fn Board.squares(self) -> List<Square> {
+  var squares = List<Square>()
+  for row in 0..@rows {
+    for column in 0..@columns { squares.push(Square { column, row }) }
+  }
+
+  squares
+}
+
+test "a map is read row by row" {
+  board = Board.new(".=.\n/.#")
+  expect board.squares().map(square => board.surface(square))
+    == [:wood, :foil, :wood, :glass, :wood, :tray]
+  expect board.surface(Square { column: 0, row: 1 }) == :glass
+}
+
+test "the table ends on every side" {
+  expect not Board.new(".").has(Square { column: 0, row: 0 }.next(each(Direction.all)))
+}
