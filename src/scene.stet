@@ -8,6 +8,13 @@ pub data Scene { frogs: List<Piece>, rod: Piece }
 
 pub spec fn Scene.total_charge(self) -> Int { @frogs.sum(frog => frog.charge) + @rod.charge }
 
+// Says that nothing but charge differs between the scenes.
+pub spec fn Scene.stands_as(self, other: Scene) -> Bool {
+  @rod.square == other.rod.square
+    and @frogs.size == other.frogs.size
+    and every at in 0..@frogs.size { @frogs[at].square == other.frogs[at].square }
+}
+
 pub fn Scene.is_occupied(self, square: Square) -> Bool {
   @rod.square == square or @frogs.any(frog => frog.square == square)
 }
@@ -21,12 +28,37 @@ fn Scene.conducts(self, board: Board, from: Square, to: Square) -> Bool {
   (here.is_metal and there.is_metal) or (@is_occupied(from) and @is_occupied(to))
 }
 
+spec fn Scene.joins(self, board: Board, pool: [Square], square: Square) -> Bool {
+  any member in pool {
+    member.distance(square) == 1 and @conducts(board, member, square)
+  }
+}
+
 // Finds the squares that charge can reach from `start`, including that one.
 pub fn Scene.pool(self, board: Board, start: Square) -> List<Square> {
   claim result.has(start)
 
+  // Nothing that touches the pool is left out.
+  claim every square in result {
+    every direction: Direction {
+      if @conducts(board, square, square.next(direction)) { result.has(square.next(direction)) }
+    }
+  }
+
+  // Nothing joins without touching what's already there.
+  claim result[0] == start
+  claim every at in 1..result.size { @joins(board, result[..at], result[at]) }
+
   var pool: List<Square> = [start], explored = 0
   while explored < pool.size {
+    invariant 0 <= explored <= pool.size and pool.size > 0 and pool[0] == start
+    invariant every at in 1..pool.size { @joins(board, pool[..at], pool[at]) }
+    invariant every done in pool[..explored] {
+      every direction: Direction {
+        if @conducts(board, done, done.next(direction)) { pool.has(done.next(direction)) }
+      }
+    }
+
     square = pool[explored]
     for direction in Direction.all {
       neighbor = square.next(direction)
@@ -53,8 +85,25 @@ fn Piece.charge_in(self, pool: [Square]) -> Int {
 
 // Gives every piece in the pool this charge.
 fn Scene.fill(edit self, pool: [Square], charge: Int) {
-  for edit frog in @frogs {
-    if pool.has(frog.square) { frog.charge = charge }
+  claim @stands_as(old self)
+  claim every at, frog in old @frogs {
+    @frogs[at].charge == if pool.has(frog.square) { charge } else { frog.charge }
+  }
+
+  claim @rod.charge == if pool.has(@rod.square) { charge } else { old @rod.charge }
+  claim @total_charge()
+    == (old self).total_charge() - (old self).charge_in(pool) + charge * (old self).pieces_in(pool)
+
+  spec before = @frogs
+  for at in 0..@frogs.size {
+    invariant @frogs.size == before.size
+    invariant every later in at..before.size { @frogs[later] == before[later] }
+    invariant @frogs.sum(frog => frog.charge)
+      == before.sum(frog => frog.charge)
+        - before[..at].sum(frog => frog.charge_in(pool))
+        + charge * before[..at].count(frog => pool.has(frog.square))
+
+    if pool.has(@frogs[at].square) { @frogs[at].charge = charge }
   }
 
   if pool.has(@rod.square) { @rod.charge = charge }
@@ -72,9 +121,35 @@ fn Scene.share(edit self, pool: [Square], lander: Size) {
 // What a frog's landing did. `grounded` holds the charge that the tray took.
 pub type Touch = nothing | shared | grounded(Int)
 
+pub spec fn Touch.drained(self) -> Int {
+  if self is :grounded(charge) { charge } else { 0 }
+}
+
 // Lets charge flow after the frog `lander` has landed.
 pub fn Scene.settle(edit self, board: Board, lander: Size) -> Touch {
   require lander < @frogs.size
+  spec before = old self
+  spec joined = before.pool(board, before.frogs[lander].square)
+  spec total = before.charge_in(joined)
+  spec count = before.pieces_in(joined)
+  spec is_grounded = any square in joined { board.surface(square) == :tray }
+  spec equal_share = if is_grounded { 0 } else { total / count }
+  spec remainder = if is_grounded { 0 } else { total - equal_share * count }
+
+  // Only the tray changes the total.
+  claim @total_charge() + result.drained() == before.total_charge()
+  claim (result is :grounded(_)) == is_grounded
+
+  // Everything in the pool gets an equal share, and the lander gets the remainder too.
+  claim @stands_as(before)
+  claim @frogs[lander].charge == equal_share + remainder
+  claim every at, frog in before.frogs {
+    if at != lander {
+      @frogs[at].charge == if joined.has(frog.square) { equal_share } else { frog.charge }
+    }
+  }
+
+  claim @rod.charge == if joined.has(@rod.square) { equal_share } else { before.rod.charge }
 
   pool = @pool(board, @frogs[lander].square)
   if pool.any(square => board.surface(square) == :tray) {
