@@ -10,6 +10,15 @@ pub table Direction | across: Int | downward: Int | arrow: Str {
   right             | 1           | 0             | "→"
 }
 
+pub fn Direction.opposite(self) -> Direction {
+  match self {
+    :up => :down
+    :down => :up
+    :left => :right
+    :right => :left
+  }
+}
+
 pub fn Square.next(self, direction: Direction) -> Square {
   Square { column: @column + direction.across, row: @row + direction.downward }
 }
@@ -17,6 +26,20 @@ pub fn Square.next(self, direction: Direction) -> Square {
 // Counts the hops between two squares.
 pub fn Square.distance(self, other: Square) -> Int {
   (@column - other.column).abs() + (@row - other.row).abs()
+}
+
+// Returns none unless `other` is another square in the same row or column.
+pub fn Square.direction_to(self, other: Square) -> Direction? {
+  if self == other { return none }
+  if @row == other.row {
+    return if @column < other.column { :right } else { :left }
+  }
+
+  if @column == other.column {
+    return if @row < other.row { :down } else { :up }
+  }
+
+  none
 }
 
 // `symbol` stands for the surface in a level's map.
