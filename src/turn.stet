@@ -41,9 +41,58 @@ pub data Hop { frog: Size, direction: Direction, touch: Touch, after: Scene }
 
 pub fn Hop.landing(self) -> Square { @after.frogs[@frog].square }
 
+// Says that every frog is on the table, with a square of its own.
+pub fn are_apart(board: Board, frogs: [Piece]) -> Bool {
+  every at, frog in frogs {
+    board.has(frog.square) and every other in 0..at { frogs[other].square != frog.square }
+  }
+}
+
+spec fn is_orderly(board: Board, scene: Scene) -> Bool {
+  are_apart(board, scene.frogs) and every frog in scene.frogs { frog.square != scene.rod.square }
+}
+
+spec fn is_in_line(a: Square, b: Square) -> Bool { a.row == b.row or a.column == b.column }
+
+// Says that a charged rod would drive the frog to this square: one square along their line, away if
+// their charges are alike and closer if not.
+spec fn is_driven(rod: Piece, frog: Piece, to: Square) -> Bool {
+  are_alike = (rod.charge > 0 and frog.charge > 0) or (rod.charge < 0 and frog.charge < 0)
+  rod.charge != 0
+    and is_in_line(frog.square, rod.square)
+    and is_in_line(to, rod.square)
+    and gap(to, frog.square) == 1
+    and gap(to, rod.square) == gap(frog.square, rod.square) + if are_alike { 1 } else { -1 }
+}
+
+spec fn gap(a: Square, b: Square) -> Int { (a.row - b.row).abs() + (a.column - b.column).abs() }
+
+// Says that one frog moved as the rod drove it, and that only the tray changed the total charge.
+pub spec fn is_lawful(before: Scene, hop: Hop) -> Bool {
+  hop.frog < before.frogs.size
+    and hop.after.frogs.size == before.frogs.size
+    and is_driven(before.rod, before.frogs[hop.frog], hop.after.frogs[hop.frog].square)
+    and hop.after.rod.square == before.rod.square
+    and (every at in 0..before.frogs.size {
+      at == hop.frog or hop.after.frogs[at].square == before.frogs[at].square
+    })
+    and hop.after.total_charge() + hop.touch.drained() == before.total_charge()
+}
+
 // Returns the hop that a frog would make now, or none if nothing drives it or its way is blocked.
 fn hop_by(board: Board, before: Scene, frog: Size) -> Hop? {
   require frog < before.frogs.size
+  claim if result is some(hop) { hop.frog == frog and is_lawful(before, hop) }
+  claim if result is some(hop) and is_orderly(board, before) { is_orderly(board, hop.after) }
+
+  // A frog that's driven toward a free square does hop.
+  claim if result is none and is_orderly(board, before) {
+    every to: Square {
+      not is_driven(before.rod, before.frogs[frog], to)
+        or not board.has(to)
+        or before.is_occupied(to)
+    }
+  }
 
   direction = try force(before.rod, before.frogs[frog])
   landing = before.frogs[frog].square.next(direction)
@@ -58,6 +107,9 @@ fn hop_by(board: Board, before: Scene, frog: Size) -> Hop? {
 // The first frog that can hop goes first. So one that's blocked still gets its hop in this beat if
 // the way clears.
 fn next_hop(board: Board, before: Scene, have_hopped: [Size]) -> Hop? {
+  claim if result is some(hop) { is_lawful(before, hop) and not have_hopped.has(hop.frog) }
+  claim if result is some(hop) and is_orderly(board, before) { is_orderly(board, hop.after) }
+
   for frog in 0..before.frogs.size {
     if not have_hopped.has(frog) and hop_by(board, before, frog) is some(hop) { return hop }
   }
@@ -77,15 +129,59 @@ pub fn Turn.scene(self, hop_count: Size) -> read Scene {
 
 pub fn Turn.end(self) -> read Scene { @scene(@hops.size) }
 
+spec fn Turn.drained(self) -> Int { @hops.sum(hop => hop.touch.drained()) }
+
+spec fn Turn.is_sound(self, board: Board) -> Bool {
+  @end().frogs.size == @start.frogs.size
+    and @end().total_charge() + @drained() == @start.total_charge()
+    and (every at, hop in @hops { is_lawful(@scene(at), hop) })
+    and if is_orderly(board, @start) {
+      every hop in @hops { is_orderly(board, hop.after) }
+    } else {
+      true
+    }
+}
+
 // Works out a whole turn, without changing anything. Fails if the rod can't be set there.
 pub fn play(board: Board, frogs: [Piece], move: Move) -> Turn {
+  claim fails == (obstacle(board, frogs, move.square) is not none)
+
+  // The hops account for everything that happens, one square at a time.
+  claim if succeeds {
+    result.start.frogs == frogs and result.end().frogs.size == frogs.size
+  }
+
+  claim if succeeds {
+    result.start.rod == Piece { square: move.square, charge: move.cloth.charge }
+  }
+
+  claim if succeeds {
+    every at, hop in result.hops { is_lawful(result.scene(at), hop) }
+  }
+
+  // Only the rub and the tray change the total charge.
+  claim if succeeds {
+    result.end().total_charge()
+      == frogs.sum(frog => frog.charge) + move.cloth.charge - result.drained()
+  }
+
+  // No frog falls off the table, or lands on another or on the rod.
+  claim if succeeds and are_apart(board, frogs) {
+    is_orderly(board, result.end()) and every hop in result.hops { is_orderly(board, hop.after) }
+  }
+
   if obstacle(board, frogs, move.square) is some(reason) { fail reason }
 
   rod = Piece { square: move.square, charge: move.cloth.charge }
   var turn = Turn { start: Scene { frogs, rod }, hops: [] }
+  spec start = turn.start
   for _ in 0..move.cloth.beats() {
+    invariant turn.start == start and turn.is_sound(board)
+
     var have_hopped = List<Size>()
     while next_hop(board, turn.end(), have_hopped) is some(hop) {
+      invariant turn.start == start and turn.is_sound(board)
+
       have_hopped.push(hop.frog)
       turn.hops.push(hop)
     }
