@@ -1,16 +1,56 @@
 // The state of the interface, and what the player can do to it. It knows nothing about the screen.
-import ./board { Board, Direction, Square }
+import ./board { Direction, Square }
+import ./game { Game }
+import ./levels
+import ./turn { Move }
 
-pub type App { pub readonly board: Board, pub readonly cursor: Square }
+pub type App {
+  pub readonly level_index: Size,
+  pub readonly game: Game,
+  // The move that the player is lining up.
+  pub readonly aim: Move,
+  // The fewest rubs with which each level has been won, by its index.
+  pub readonly records: Map<Size, Size> = Map(),
+}
 
-pub fn App.new() -> App {
-  App {
-    board: Board.new(".......\n.===.#.\n.....#.\n.//....\n......."),
-    cursor: Square { column: 0, row: 0 },
+pub fn App.new(level_index: Size = 0) -> App {
+  puzzle = levels.all[level_index]
+  aim = Move { cloth: puzzle.cloths[0], square: Square { column: 0, row: 0 } }
+  App { level_index, game: Game.new(puzzle), aim }
+}
+
+// Opens a later level, or an earlier one if `step` is negative. The first follows the last.
+pub fn App.change_level(edit self, step: Int) {
+  self = App { ..App.new((@level_index + step).floor_mod(levels.all.size)), records: @records }
+}
+
+pub fn App.move_rod(edit self, direction: Direction) {
+  target = @aim.square.next(direction)
+  if @game.level.board.has(target) { @aim.square = target }
+}
+
+pub fn App.next_cloth(edit self) {
+  cloths = @game.level.cloths
+  at = cloths.find(@aim.cloth) else panic("the cloth in hand is one of the level's")
+  @aim.cloth = cloths[(at + 1) % cloths.size]
+}
+
+// Sets the rod down, or goes on to the next level if this one is won.
+pub fn App.confirm(edit self) {
+  if @game.is_won() { return @change_level(1) }
+
+  // The preview is already showing why the move isn't allowed.
+  @game.commit(@aim) catch _ { return }
+
+  if @game.is_won() {
+    edit record = @records.get_or_insert(@level_index, @game.turns.size)
+    record = min(record, @game.turns.size)
   }
 }
 
-pub fn App.move_cursor(edit self, direction: Direction) {
-  target = @cursor.next(direction)
-  if @board.has(target) { @cursor = target }
+// Takes back a move, and lines it up again so that it can be adjusted.
+pub fn App.undo(edit self) {
+  if @game.undo() is some(undone) { @aim = undone.move }
 }
+
+pub fn App.restart(edit self) { @game.restart() }

@@ -1,76 +1,111 @@
-// Draws the tabletop. Everything has a shape of its own, so that it can be told apart without
-// color.
-import extra/tui { Color, Frame, Style }
+// Draws the tabletop. Everything has its own shape, so that it can be told apart without color.
+import extra/tui { Color, Frame, Run, Style }
 import ./board { Board, Square, Surface }
+import ./ink { words }
+import ./level { Level }
+import ./scene { Piece }
 
 // The size of a square, in the terminal's cells.
 pub const square_width = 7
 pub const square_height = 3
 
-type Sprite = [Str; 3]
-
-table texture(surface: Surface) -> Sprite {
-  :wood  => ["", "   ·", ""]
+table texture(surface: Surface) -> [Str; 3] {
+  :wood  => ["       ", "   ·   ", "       "]
   :foil  => ["~~~~~~~", "~~~~~~~", "~~~~~~~"]
-  :glass => ["  /   /", " /   /", "/   /"]
+  :glass => ["/ / / /", " / / / ", "/ / / /"]
   :tray  => ["#######", "# GND #", "#######"]
 }
 
 table grain_color(surface: Surface) -> Color {
   :wood  => :numbered(137)
-  :foil  => :numbered(250)
+  :foil  => :numbered(248)
   :glass => :numbered(73)
-  :tray  => :numbered(103)
+  :tray  => :numbered(61)
 }
 
-fn background(board: Board, square: Square) -> Color {
-  match board.surface(square) {
-    :wood if (square.column + square.row) % 2 == 0 => :rgb(58, 42, 30)
-    :wood => :rgb(48, 34, 24)
-    :foil => :rgb(84, 84, 90)
-    :glass => :rgb(16, 66, 78)
-    :tray => :rgb(34, 36, 58)
+table base_color(surface: Surface) -> (u8, u8, u8) {
+  :wood  => (46, 33, 24)
+  :foil  => (70, 70, 76)
+  :glass => (14, 60, 72)
+  :tray  => (28, 30, 54)
+}
+
+// The row and the column of `line_of_force` are lit up.
+pub type Picture { pub readonly frame: Frame, board: Board, line_of_force: Square? }
+
+// Starts a picture with the bare table and the pads.
+pub fn Picture.new(level: Level, line_of_force: Square?) -> Picture {
+  size = (level.board.columns * square_width, level.board.rows * square_height)
+  var picture = Picture { frame: Frame.new(size), board: level.board, line_of_force }
+  for square in level.board.squares() {
+    surface = level.board.surface(square)
+    for row, line in texture(surface) {
+      picture.put(square, (0, row), [words(line, Style { color: grain_color(surface) })])
+    }
   }
+
+  for frog, pad in level.pads { picture.draw_pad(frog, pad) }
+  picture
+}
+
+fn Picture.background(self, square: Square) -> Color {
+  (red, green, blue) = base_color(@board.surface(square))
+  checker: u8 = if (square.column + square.row) % 2 == 0 { 6 } else { 0 }
+  is_lit = @line_of_force is some(rod) and (rod.row == square.row or rod.column == square.column)
+  light = checker + if is_lit { 22 } else { 0 }
+  :rgb(red + light, green + light, blue + light)
 }
 
 // Writes inside a square, on the background of its surface.
-fn put(
-  edit frame: Frame,
-  board: Board,
-  square: Square,
-  offset: (Int, Int),
-  text: Str,
-  style: Style,
-) {
-  frame.put(
+fn Picture.put(edit self, square: Square, offset: (Int, Int), runs: [Run]) {
+  background = @background(square)
+  @frame.put_row(
     square.column * square_width + offset.0,
     square.row * square_height + offset.1,
-    text,
-    Style { ..style, background: background(board, square) },
+    runs.map(run => Run { ..run, style: Style { ..run.style, background } }),
   )
 }
 
-pub fn draw_board(edit frame: Frame, board: Board) {
-  for square in board.squares() {
-    surface = board.surface(square)
-    style = Style { color: grain_color(surface) }
-    for row, line in texture(surface) {
-      put(
-        edit frame,
-        board,
-        square,
-        (0, row),
-        line + " ".repeat(square_width - line.char_count()),
-        style,
-      )
-    }
+fn Picture.draw_pad(edit self, frog: Size, square: Square) {
+  leaf = Style { color: :numbered(35) }
+  letter = words(ink.frog_name(frog).text.lower_ascii(), ink.frog_style(frog))
+  @put(square, (0, 0), [words("╭", leaf), letter, words("────╮", leaf)])
+  @put(square, (0, 1), [words("│ pad │", leaf)])
+  @put(square, (0, 2), [words("╰─────╯", leaf)])
+}
+
+// A frog's name and charge between two brackets, as in (A+2).
+fn badge(frog: Size, charge: Int, open: Str, close: Str) -> List<Run> {
+  style = ink.frog_style(frog)
+  gap = if charge == 0 { " " } else { "" }
+  [words(open, style), ink.frog_name(frog), words(gap), ink.charge(charge), words(close, style)]
+}
+
+pub fn Picture.draw_frogs(edit self, frogs: [Piece], pads: [Square]) {
+  for at, frog in frogs {
+    style = ink.frog_style(at)
+    eyes = if frog.square == pads[at] { "^‿^" } else { "@_@" }
+    @put(frog.square, (2, 0), [words(eyes, style)])
+    @put(frog.square, (1, 1), badge(at, frog.charge, "(", ")"))
+    @put(frog.square, (1, 2), [words("_/ \\_", style)])
   }
 }
 
-pub fn draw_cursor(edit frame: Frame, board: Board, square: Square, color: Color) {
-  style = Style { color, bold: true }
-  put(edit frame, board, square, (0, 0), "┏", style)
-  put(edit frame, board, square, (square_width - 1, 0), "┓", style)
-  put(edit frame, board, square, (0, square_height - 1), "┗", style)
-  put(edit frame, board, square, (square_width - 1, square_height - 1), "┛", style)
+pub fn Picture.draw_rod(edit self, rod: Piece) {
+  shaft = [words("║", ink.charge_style(rod.charge))]
+  @put(rod.square, (3, 0), shaft)
+  @put(rod.square, (1, 1), [
+    words(if rod.charge == 0 { "  " } else { " " }),
+    ink.charge(rod.charge),
+    words("  "),
+  ])
+  @put(rod.square, (3, 2), shaft)
+}
+
+pub fn Picture.draw_cursor(edit self, square: Square, style: Style) {
+  (right, bottom) = (square_width - 1, square_height - 1)
+  @put(square, (0, 0), [words("┏", style)])
+  @put(square, (right, 0), [words("┓", style)])
+  @put(square, (0, bottom), [words("┗", style)])
+  @put(square, (right, bottom), [words("┛", style)])
 }

@@ -118,7 +118,7 @@ fn next_hop(board: Board, before: Scene, have_hopped: [Size]) -> Hop? {
 }
 
 // `start` is the scene just after the rod is set down.
-pub data Turn { start: Scene, hops: List<Hop> }
+pub data Turn { move: Move, start: Scene, hops: List<Hop> }
 
 // Returns the scene after this many hops.
 pub fn Turn.scene(self, hop_count: Size) -> read Scene {
@@ -173,7 +173,7 @@ pub fn play(board: Board, frogs: [Piece], move: Move) -> Turn {
   if obstacle(board, frogs, move.square) is some(reason) { fail reason }
 
   rod = Piece { square: move.square, charge: move.cloth.charge }
-  var turn = Turn { start: Scene { frogs, rod }, hops: [] }
+  var turn = Turn { move, start: Scene { frogs, rod }, hops: [] }
   spec start = turn.start
   for _ in 0..move.cloth.beats() {
     invariant turn.start == start and turn.is_sound(board)

@@ -1,9 +1,18 @@
 // What the screen shows, and what each key does.
 import extra/term_ui as ui
-import extra/tui { Key }
+import extra/tui { Key, Run, Style }
 import ./app { App }
 import ./board { Direction }
-import ./picture
+import ./game { Refusal }
+import ./ink { words }
+import ./levels
+import ./picture { Picture }
+import ./scene { Piece }
+import ./turn
+
+// The largest level, with its border.
+const table_width = 7 * picture.square_width + 2
+const table_height = 5 * picture.square_height + 2
 
 table steering_keys(direction: Direction) -> (Key, Key) {
   :up    => (:up, :char('w'))
@@ -12,28 +21,127 @@ table steering_keys(direction: Direction) -> (Key, Key) {
   :right => (:right, :char('d'))
 }
 
+table explain(refusal: Refusal) -> Str {
+  :already_won           => "Every frog is home."
+  :out_of_rubs           => "No rubs left. Press u to take one back, or r to start again."
+  :no_such_cloth         => "This level doesn't have that cloth."
+  :blocked(:edge)        => "The rod has to be on the table."
+  :blocked(:metal)       => "The rod can't be set on metal."
+  :blocked(:frog)        => "The rod can't be set on a frog."
+  :blocked(:frog_beside) => "Too close. Leave a square between the rod and every frog."
+  :nothing_hops          => "No frog would hop. Line the rod up with one that has room to move."
+}
+
 // This runs again after every key or timer, so it changes the state only inside a handler.
 pub fn show(edit app: App) {
   handle_keys(edit app)
-  tabletop(app)
+  header(app)
+  ui.column(height: :fixed(2), () => ui.text(app.game.level.tip))
+  ui.row(height: :fixed(table_height), () => tabletop(app))
+  supplies(app)
+  status(app)
+  ui.label("Arrows move the rod   Tab cloth   Enter set it down", style: ink.quiet)
+  ui.label("u undo   r restart   n/p next/previous level   q quit", style: ink.quiet)
 }
 
 fn handle_keys(edit app: App) {
   for direction in Direction.all {
     (arrow, letter) = steering_keys(direction)
-    if ui.is_pressed(arrow) or ui.is_pressed(letter) { app.move_cursor(direction) }
+    if ui.is_pressed(arrow) or ui.is_pressed(letter) { app.move_rod(direction) }
   }
 
+  if ui.is_pressed(:tab) or ui.is_pressed(:char('c')) { app.next_cloth() }
+  if ui.is_pressed(:enter) or ui.is_pressed(:char(' ')) { app.confirm() }
+  if ui.is_pressed(:char('u')) or ui.is_pressed(:backspace) { app.undo() }
+  if ui.is_pressed(:char('r')) { app.restart() }
+  if ui.is_pressed(:char('n')) { app.change_level(1) }
+  if ui.is_pressed(:char('p')) { app.change_level(-1) }
   if ui.is_pressed(:char('q')) { ui.quit() }
 }
 
-fn tabletop(app: App) {
-  width = app.board.columns * picture.square_width
-  height = app.board.rows * picture.square_height
-  ui.panel("Tabletop", width: :fixed(width + 2), height: :fixed(height + 2), () => {
-    ui.canvas((edit frame) => {
-      picture.draw_board(edit frame, app.board)
-      picture.draw_cursor(edit frame, app.board, app.cursor, :white)
-    })
+fn header(app: App) {
+  var marks = List<Run>()
+  for index, puzzle in levels.all {
+    mark = match app.records.get(index) {
+      none => words("·")
+      some(rubs) if rubs <= puzzle.par => words("★", ink.warning)
+      some(_) => words("✓", ink.good)
+    }
+
+    marks.push(words(" "))
+    marks.push(Run { ..mark, style: Style { ..mark.style, reverse: index == app.level_index } })
+  }
+
+  ui.row(() => {
+    ui.label("Frogs and the Rubbed Rod", style: ink.good, width: :fill)
+    ui.styled_text(marks, wraps: false)
   })
+}
+
+fn tabletop(app: App) {
+  title = "Level {app.level_index + 1}: {app.game.level.title}"
+  drawn = aiming_picture(app).frame
+  ui.panel(title, width: :fixed(table_width), () => ui.canvas((edit frame) => {
+    left = max(frame.columns - drawn.columns, 0) / 2
+    top = max(frame.rows - drawn.rows, 0) / 2
+    frame.put_frame(left, top, drawn)
+  }))
+}
+
+fn aiming_picture(app: App) -> Picture {
+  (puzzle, frogs, square) = (app.game.level, app.game.frogs(), app.aim.square)
+  is_over = app.game.is_won() or app.game.rubs_left() == 0
+  can_set = not is_over and turn.obstacle(puzzle.board, frogs, square) is none
+  var drawn = Picture.new(puzzle, if can_set { square } else { none })
+  drawn.draw_frogs(frogs, puzzle.pads)
+  if can_set {
+    drawn.draw_rod(Piece { square, charge: app.aim.cloth.charge })
+  }
+
+  if not is_over {
+    drawn.draw_cursor(square, Style { color: if can_set { :white } else { :red }, bold: true })
+  }
+
+  drawn
+}
+
+fn supplies(app: App) {
+  var cloths: List<Run> = [words("Rub with ")]
+  for cloth in app.game.level.cloths {
+    label = "{cloth.name} {ink.charge(cloth.charge).text}"
+    style = ink.charge_style(cloth.charge)
+    cloths.push(
+      if cloth == app.aim.cloth {
+        words("[{label}]", Style { ..style, reverse: true })
+      } else {
+        words(" {label} ", style)
+      }
+    )
+  }
+
+  ui.row(() => {
+    ui.styled_text(cloths, wraps: false, width: :fill)
+    ui.label("Rubs left: {app.game.rubs_left()} of {app.game.level.rubs}")
+  })
+}
+
+fn status(app: App) {
+  if app.game.is_won() { return ui.label(praise(app), style: ink.good) }
+  _ = app.game.preview(app.aim) catch refusal {
+    return ui.label(explain(refusal), style: ink.warning)
+  }
+
+  ui.label("Press Enter to rub the rod and set it here.")
+}
+
+fn praise(app: App) -> Text {
+  (used, par) = (app.game.turns.size, app.game.level.par)
+  verdict = if used <= par { "★ Perfect!" } else { "It can be done in {par}." }
+  next = if app.records.size == levels.all.size {
+    "You've won every level!"
+  } else {
+    "Press Enter to go on."
+  }
+
+  "Home in {used.with_noun("rub", "rubs")}. {verdict} {next}"
 }

@@ -1,0 +1,30 @@
+// How frogs and charges are written and colored, wherever they appear.
+import extra/tui { Color, Run, Style }
+
+pub const quiet = Style { dim: true }
+pub const good = Style { color: :green, bold: true }
+pub const warning = Style { color: :yellow }
+
+// A frog's pad has the same letter, in lower case.
+const frog_names: [Str; 4] = ["A", "B", "C", "D"]
+const frog_colors: [Color; 4] = [:numbered(119), :numbered(221), :numbered(213), :numbered(231)]
+
+pub fn frog_style(frog: Size) -> Style { Style { color: frog_colors[frog], bold: true } }
+
+pub fn frog_name(frog: Size) -> Run { Run { text: frog_names[frog], style: frog_style(frog) } }
+
+pub fn charge_style(charge: Int) -> Style {
+  color: Color = match charge.sign() {
+    1 => :numbered(203)
+    -1 => :numbered(75)
+    else => :numbered(248)
+  }
+
+  Style { color, bold: true }
+}
+
+pub fn charge(units: Int) -> Run {
+  Run { text: if units > 0 { "+{units}" } else { "{units}" }, style: charge_style(units) }
+}
+
+pub fn words(text: Str, style: Style = Style {}) -> Run { Run { text, style } }
