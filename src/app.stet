@@ -2,7 +2,7 @@
 import ./board { Direction, Square }
 import ./game { Game }
 import ./levels
-import ./turn { Move }
+import ./turn { Move, Turn }
 
 pub type App {
   pub readonly level_index: Size,
@@ -33,6 +33,11 @@ pub fn App.next_cloth(edit self) {
   cloths = @game.level.cloths
   at = cloths.find(@aim.cloth) else panic("the cloth in hand is one of the level's")
   @aim.cloth = cloths[(at + 1) % cloths.size]
+}
+
+// Returns none if the move that's lined up isn't allowed.
+pub fn App.preview(self) -> Turn? {
+  @game.preview(@aim) catch _ { none }
 }
 
 // Sets the rod down, or goes on to the next level if this one is won.

@@ -1,9 +1,10 @@
 // Draws the tabletop. Everything has its own shape, so that it can be told apart without color.
 import extra/tui { Color, Frame, Run, Style }
-import ./board { Board, Square, Surface }
+import ./board { Board, Direction, Square, Surface }
 import ./ink { words }
 import ./level { Level }
 import ./scene { Piece }
+import ./turn { Turn }
 
 // The size of a square, in the terminal's cells.
 pub const square_width = 7
@@ -108,4 +109,38 @@ pub fn Picture.draw_cursor(edit self, square: Square, style: Style) {
   @put(square, (right, 0), [words("┓", style)])
   @put(square, (0, bottom), [words("┗", style)])
   @put(square, (right, bottom), [words("┛", style)])
+}
+
+// Where the arrow goes in the square that a frog hops into. Opposite hops don't overlap, so a
+// bounce shows both.
+table arrow_offset(direction: Direction) -> (Int, Int) {
+  :up    => (5, 2)
+  :down  => (5, 0)
+  :left  => (6, 1)
+  :right => (0, 1)
+}
+
+// Draws an arrow for every hop, and a ghost where each frog will end up, with the charge it will
+// have.
+pub fn Picture.draw_preview(edit self, previewed: Turn) {
+  for hop in previewed.hops {
+    style = ink.frog_style(hop.frog)
+    @put(hop.landing(), arrow_offset(hop.direction), [words(hop.direction.arrow, style)])
+    if not previewed.start.is_occupied(hop.landing()) {
+      @put(hop.landing(), (2, 1), [words(" • ", style)])
+    }
+  }
+
+  for at, frog in previewed.end().frogs {
+    if frog == previewed.start.frogs[at] and previewed.hops.all(hop => hop.frog != at) { continue }
+    ghost = badge(at, frog.charge, "[", "]")
+    if previewed.start.is_occupied(frog.square) {
+      @put(frog.square, (0, 2), ghost)
+    } else {
+      @put(frog.square, (2, 0), [
+        words("o_o", Style { ..ink.frog_style(at), bold: false, dim: true }),
+      ])
+      @put(frog.square, (1, 1), ghost)
+    }
+  }
 }

@@ -4,11 +4,12 @@ import extra/tui { Key, Run, Style }
 import ./app { App }
 import ./board { Direction }
 import ./game { Refusal }
+import ./hop_list
 import ./ink { words }
 import ./levels
 import ./picture { Picture }
 import ./scene { Piece }
-import ./turn
+import ./turn { Turn }
 
 // The largest level, with its border.
 const table_width = 7 * picture.square_width + 2
@@ -37,7 +38,13 @@ pub fn show(edit app: App) {
   handle_keys(edit app)
   header(app)
   ui.column(height: :fixed(2), () => ui.text(app.game.level.tip))
-  ui.row(height: :fixed(table_height), () => tabletop(app))
+  ui.row(height: :fixed(table_height), () => {
+    tabletop(app)
+    ui.panel("Preview", width: :fill, () => {
+      if app.preview() is some(previewed) { hops(previewed) }
+    })
+  })
+
   supplies(app)
   status(app)
   ui.label("Arrows move the rod   Tab cloth   Enter set it down", style: ink.quiet)
@@ -94,6 +101,7 @@ fn aiming_picture(app: App) -> Picture {
   can_set = not is_over and turn.obstacle(puzzle.board, frogs, square) is none
   var drawn = Picture.new(puzzle, if can_set { square } else { none })
   drawn.draw_frogs(frogs, puzzle.pads)
+  if app.preview() is some(previewed) { drawn.draw_preview(previewed) }
   if can_set {
     drawn.draw_rod(Piece { square, charge: app.aim.cloth.charge })
   }
@@ -103,6 +111,12 @@ fn aiming_picture(app: App) -> Picture {
   }
 
   drawn
+}
+
+fn hops(told: Turn) {
+  for line in hop_list.lines(told) { ui.styled_text(line) }
+  ui.spacer()
+  ui.styled_text(hop_list.totals(told))
 }
 
 fn supplies(app: App) {
@@ -127,11 +141,15 @@ fn supplies(app: App) {
 
 fn status(app: App) {
   if app.game.is_won() { return ui.label(praise(app), style: ink.good) }
-  _ = app.game.preview(app.aim) catch refusal {
+  previewed = app.game.preview(app.aim) catch refusal {
     return ui.label(explain(refusal), style: ink.warning)
   }
 
-  ui.label("Press Enter to rub the rod and set it here.")
+  if app.game.level.is_solved_by(previewed.end().frogs) {
+    ui.label("That gets every frog home. Press Enter!", style: ink.good)
+  } else {
+    ui.label("Press Enter to rub the rod and set it here.")
+  }
 }
 
 fn praise(app: App) -> Text {

@@ -83,3 +83,68 @@ test "every level fits the screen" {
   expect puzzle.board.columns * picture.square_width + 2 <= table_width
   expect puzzle.board.rows * picture.square_height + 2 <= table_height
 }
+
+// Returns the lines of the panel beside the table, leaving out the blank ones.
+fn side_panel(screen: Str) -> List<Text> {
+  screen.lines().filter_map(line => {
+    if not line.starts_with("│") { return none }
+    inside =
+      line.char_list()[table_width + 1..].map(char => "{char}").join("").trim_suffix("│").trim()
+    if inside.is_empty() { none } else { "{inside}" }
+  })
+}
+
+test "the preview shows a bounce hop by hop, before anything is spent" {
+  var player = Player { app: App.new(3) }
+  screen = player.press("ssd")
+  expect side_panel(screen) == ["A ← A+2 rod+1", "A →", "A →", "Total +3"]
+  expect screen.contains("•  ←→(A 0) →[A+2]")
+  expect screen.contains("Rubs left: 2 of 2")
+}
+
+test "the preview says what the tray takes" {
+  var player = Player { app: App.new(6) }
+  expect side_panel(player.press("s")) == ["A → GND A0", "A ←", "Total +2, grounded +2"]
+}
+
+test "the preview shows a frog's charge changing through foil, though it stays put" {
+  var player = Player { app: App.new(5) }
+  screen = player.press("sssdd")
+  expect side_panel(screen) == ["A ↓ A+2 B+1", "A ↓ A0 rod0", "Total +1"]
+  expect screen.contains("(B 0)") and screen.contains("[B+1]")
+}
+
+test "in any game, the preview lists every hop and the frogs end up as its ghosts did" (
+  level_number: u8,
+  choices: [(u8, u8); 8],
+) {
+  var player = Player { app: App.new(level_number % levels.all.size) }
+  puzzle = player.app.game.level
+  squares = puzzle.board.squares()
+  for (place, cloth) in choices {
+    if player.app.game.is_won() { return }
+    move = Move {
+      square: squares[place % squares.size],
+      cloth: puzzle.cloths[cloth % puzzle.cloths.size],
+    }
+
+    before = player.press(player.keys_for(move))
+    turn_count = player.app.game.turns.size
+    after = player.press("\r")
+    listed = side_panel(before).filter(line => not line.starts_with("Total"))
+    expect not before.contains("…")
+    if player.app.game.turns.size == turn_count {
+      expect listed.is_empty()
+      continue
+    }
+
+    taken = player.app.game.turns[turn_count]
+    expect listed.map(line => "{line.first_bytes(5)}")
+      == taken.hops.map(hop => "{ink.frog_name(hop.frog).text} {hop.direction.arrow}")
+    for at, frog in player.app.game.frogs() {
+      badge = ink.frog_name(at).text + ink.charge(frog.charge).text.pad_start(2)
+      expect after.contains("({badge})")
+      expect frog == taken.start.frogs[at] or before.contains("[{badge}]")
+    }
+  }
+}

@@ -1,0 +1,55 @@
+// Tells a turn in words, with a line for every hop.
+import extra/tui { Run }
+import ./ink { words }
+import ./scene { Scene }
+import ./turn { Hop, Turn }
+
+pub fn lines(told: Turn) -> List<List<Run>> {
+  claim result.size == told.hops.size
+
+  List.filled_by(told.hops.size, at => line(told.scene(at), told.hops[at]))
+}
+
+// Names the frog and its direction, and then each charge that its landing changes.
+fn line(before: Scene, hop: Hop) -> List<Run> {
+  var runs: List<Run> = [
+    ink.frog_name(hop.frog),
+    words(" {hop.direction.arrow}", ink.frog_style(hop.frog)),
+  ]
+  changes = new_charges(before, hop.after)
+  match hop.touch {
+    :nothing => {}
+    :shared => if changes.is_empty() { runs.push(words(" touches, no change", ink.quiet)) }
+    :grounded(_) => runs.push(words(" GND", ink.warning))
+  }
+
+  runs + changes
+}
+
+fn new_charges(before: Scene, after: Scene) -> List<Run> {
+  var runs = List<Run>()
+  for at, frog in after.frogs {
+    if frog.charge != before.frogs[at].charge {
+      runs.append([words(" "), ink.frog_name(at), ink.charge(frog.charge)])
+    }
+  }
+
+  if after.rod.charge != before.rod.charge {
+    runs.append([words(" rod"), ink.charge(after.rod.charge)])
+  }
+
+  runs
+}
+
+// Accounts for the charge on the frogs and the rod together, from the rub to the last hop.
+pub fn totals(told: Turn) -> List<Run> {
+  (first, last) = (total(told.start), total(told.end()))
+  var runs: List<Run> = [words("Total ", ink.quiet), ink.charge(last)]
+  if first != last {
+    runs.append([words(", grounded ", ink.quiet), ink.charge(first - last)])
+  }
+
+  runs
+}
+
+fn total(counted: Scene) -> Int { counted.frogs.sum(frog => frog.charge) + counted.rod.charge }
