@@ -19,7 +19,8 @@ fn line(before: Scene, hop: Hop) -> List<Run> {
   changes = new_charges(before, hop.after)
   match hop.touch {
     :nothing => {}
-    :shared => if changes.is_empty() { runs.push(words(" touches, no change", ink.quiet)) }
+    :shared if changes.is_empty() => runs.push(words(" pool, no change", ink.quiet))
+    :shared => runs.push(words(" pool", ink.quiet))
     :grounded(_) => runs.push(words(" GND", ink.warning))
   }
 

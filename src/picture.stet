@@ -60,11 +60,14 @@ fn Picture.background(self, square: Square) -> Color {
 // Writes inside a square, on the background of its surface.
 fn Picture.put(edit self, square: Square, offset: (Int, Int), runs: [Run]) {
   background = @background(square)
-  @frame.put_row(
-    square.column * square_width + offset.0,
-    square.row * square_height + offset.1,
-    runs.map(run => Run { ..run, style: Style { ..run.style, background } }),
-  )
+  var column = square.column * square_width + offset.0
+  row = square.row * square_height + offset.1
+
+  // `put_row` would drop trailing spaces, and their background with them.
+  for run in runs {
+    @frame.put(column, row, run.text, Style { ..run.style, background })
+    column += tui.display_width(run.text)
+  }
 }
 
 fn Picture.draw_pad(edit self, frog: Size, square: Square) {
@@ -114,8 +117,8 @@ pub fn Picture.draw_cursor(edit self, square: Square, style: Style) {
 // Where the arrow goes in the square that a frog hops into. Opposite hops don't overlap, so a
 // bounce shows both.
 table arrow_offset(direction: Direction) -> (Int, Int) {
-  :up    => (5, 2)
-  :down  => (5, 0)
+  :up    => (6, 2)
+  :down  => (6, 0)
   :left  => (6, 1)
   :right => (0, 1)
 }
@@ -135,7 +138,7 @@ pub fn Picture.draw_preview(edit self, previewed: Turn) {
     if frog == previewed.start.frogs[at] and previewed.hops.all(hop => hop.frog != at) { continue }
     ghost = badge(at, frog.charge, "[", "]")
     if previewed.start.is_occupied(frog.square) {
-      @put(frog.square, (0, 2), ghost)
+      @put(frog.square, (1, 2), ghost)
     } else {
       @put(frog.square, (2, 0), [
         words("o_o", Style { ..ink.frog_style(at), bold: false, dim: true }),

@@ -97,7 +97,7 @@ fn side_panel(screen: Str) -> List<Text> {
 test "the preview shows a bounce hop by hop, before anything is spent" {
   var player = Player { app: App.new(3) }
   screen = player.press("ssd")
-  expect side_panel(screen) == ["A ← A+2 rod+1", "A →", "A →", "Total +3"]
+  expect side_panel(screen) == ["A ← pool A+2 rod+1", "A →", "A →", "Total +3"]
   expect screen.contains("•  ←→(A 0) →[A+2]")
   expect screen.contains("Rubs left: 2 of 2")
 }
@@ -110,7 +110,7 @@ test "the preview says what the tray takes" {
 test "the preview shows a frog's charge changing through foil, though it stays put" {
   var player = Player { app: App.new(5) }
   screen = player.press("sssdd")
-  expect side_panel(screen) == ["A ↓ A+2 B+1", "A ↓ A0 rod0", "Total +1"]
+  expect side_panel(screen) == ["A ↓ pool A+2 B+1", "A ↓ pool A0 rod0", "Total +1"]
   expect screen.contains("(B 0)") and screen.contains("[B+1]")
 }
 
@@ -146,5 +146,12 @@ test "in any game, the preview lists every hop and the frogs end up as its ghost
       expect after.contains("({badge})")
       expect frog == taken.start.frogs[at] or before.contains("[{badge}]")
     }
+  }
+}
+
+test "every cell of the table has a background" {
+  drawn = Picture.new(levels.all[0], none).frame
+  for row in drawn.runs() {
+    expect tui.row_width(row.filter(run => run.style.background != :usual)) == drawn.columns
   }
 }
