@@ -4,6 +4,9 @@ import ./game { Game }
 import ./levels
 import ./turn { Move, Turn }
 
+// A turn that's being acted out on the screen. The game already has its outcome.
+pub data Playback { turn: Turn, hops_shown: Size } where hops_shown <= turn.hops.size
+
 pub type App {
   pub readonly level_index: Size,
   pub readonly game: Game,
@@ -11,6 +14,7 @@ pub type App {
   pub readonly aim: Move,
   // The fewest rubs with which each level has been won, by its index.
   pub readonly records: Map<Size, Size> = Map(),
+  pub readonly playback: Playback? = none,
 }
 
 pub fn App.new(level_index: Size = 0) -> App {
@@ -46,12 +50,24 @@ pub fn App.confirm(edit self) {
 
   // The preview is already showing why the move isn't allowed.
   @game.commit(@aim) catch _ { return }
+  @playback = @game.turns.last().map(taken => Playback { turn: taken, hops_shown: 0 })
 
   if @game.is_won() {
     edit record = @records.get_or_insert(@level_index, @game.turns.size)
     record = min(record, @game.turns.size)
   }
 }
+
+pub fn App.advance_playback(edit self) {
+  shown = @playback else return
+  @playback = if shown.hops_shown < shown.turn.hops.size {
+    Playback { ..shown, hops_shown: shown.hops_shown + 1 }
+  } else {
+    none
+  }
+}
+
+pub fn App.skip_playback(edit self) { @playback = none }
 
 // Takes back a move, and lines it up again so that it can be adjusted.
 pub fn App.undo(edit self) {

@@ -106,6 +106,16 @@ pub fn Picture.draw_rod(edit self, rod: Piece) {
   @put(rod.square, (3, 2), shaft)
 }
 
+// Marks the squares that charge is flowing through.
+pub fn Picture.draw_sparks(edit self, pool: [Square]) {
+  spark = [words("*", Style { color: :numbered(226), bold: true })]
+  for square in pool {
+    for column in [0, square_width - 1] {
+      for row in [0, square_height - 1] { @put(square, (column, row), spark) }
+    }
+  }
+}
+
 pub fn Picture.draw_cursor(edit self, square: Square, style: Style) {
   (right, bottom) = (square_width - 1, square_height - 1)
   @put(square, (0, 0), [words("┏", style)])

@@ -1,11 +1,12 @@
 // What the screen shows, and what each key does.
 import extra/term_ui as ui
 import extra/tui { Key, Run, Style }
-import ./app { App }
+import ./app { App, Playback }
 import ./board { Direction }
 import ./game { Refusal }
 import ./hop_list
 import ./ink { words }
+import ./level { Level }
 import ./levels
 import ./picture { Picture }
 import ./scene { Piece }
@@ -14,6 +15,8 @@ import ./turn { Turn }
 // The largest level, with its border.
 const table_width = 7 * picture.square_width + 2
 const table_height = 5 * picture.square_height + 2
+
+const hop_time = 260ms
 
 table steering_keys(direction: Direction) -> (Key, Key) {
   :up    => (:up, :char('w'))
@@ -35,20 +38,31 @@ table explain(refusal: Refusal) -> Str {
 
 // This runs again after every key or timer, so it changes the state only inside a handler.
 pub fn show(edit app: App) {
+  if app.playback is not none { run_playback(edit app) }
   handle_keys(edit app)
   header(app)
   ui.column(height: :fixed(2), () => ui.text(app.game.level.tip))
   ui.row(height: :fixed(table_height), () => {
     tabletop(app)
-    ui.panel("Preview", width: :fill, () => {
-      if app.preview() is some(previewed) { hops(previewed) }
-    })
+    side_panel(app)
   })
 
   supplies(app)
   status(app)
   ui.label("Arrows move the rod   Tab cloth   Enter set it down", style: ink.quiet)
   ui.label("u undo   r restart   n/p next/previous level   q quit", style: ink.quiet)
+}
+
+// Any key skips to the end of the turn. Enter and Space do only that, so that an impatient player
+// doesn't make a move whose preview they haven't seen.
+fn run_playback(edit app: App) {
+  ui.intercept_keys(event => {
+    was_playing = app.playback is not none
+    app.skip_playback()
+    was_playing and event is :key(:enter | :char(' '), _)
+  })
+
+  if ui.every("hop", hop_time) { app.advance_playback() }
 }
 
 fn handle_keys(edit app: App) {
@@ -87,11 +101,16 @@ fn header(app: App) {
 
 fn tabletop(app: App) {
   title = "Level {app.level_index + 1}: {app.game.level.title}"
-  drawn = aiming_picture(app).frame
+  drawn = if app.playback is some(shown) {
+    playback_picture(app.game.level, shown)
+  } else {
+    aiming_picture(app)
+  }
+
   ui.panel(title, width: :fixed(table_width), () => ui.canvas((edit frame) => {
-    left = max(frame.columns - drawn.columns, 0) / 2
-    top = max(frame.rows - drawn.rows, 0) / 2
-    frame.put_frame(left, top, drawn)
+    left = max(frame.columns - drawn.frame.columns, 0) / 2
+    top = max(frame.rows - drawn.frame.rows, 0) / 2
+    frame.put_frame(left, top, drawn.frame)
   }))
 }
 
@@ -113,8 +132,30 @@ fn aiming_picture(app: App) -> Picture {
   drawn
 }
 
-fn hops(told: Turn) {
-  for line in hop_list.lines(told) { ui.styled_text(line) }
+fn playback_picture(puzzle: Level, shown: Playback) -> Picture {
+  now = shown.turn.scene(shown.hops_shown)
+  var drawn = Picture.new(puzzle, if now.rod.charge != 0 { now.rod.square } else { none })
+  drawn.draw_frogs(now.frogs, puzzle.pads)
+  drawn.draw_rod(now.rod)
+  if shown.turn.hops[..shown.hops_shown].last() is some(hop) and hop.touch != :nothing {
+    drawn.draw_sparks(now.pool(puzzle.board, hop.landing()))
+  }
+
+  drawn
+}
+
+fn side_panel(app: App) {
+  if app.playback is some(shown) {
+    return ui.panel("Hops", width: :fill, () => hops(shown.turn, shown.hops_shown))
+  }
+
+  ui.panel("Preview", width: :fill, () => {
+    if app.preview() is some(previewed) { hops(previewed, previewed.hops.size) }
+  })
+}
+
+fn hops(told: Turn, count: Size) {
+  for line in hop_list.lines(told)[..count] { ui.styled_text(line) }
   ui.spacer()
   ui.styled_text(hop_list.totals(told))
 }
@@ -140,6 +181,10 @@ fn supplies(app: App) {
 }
 
 fn status(app: App) {
+  if app.playback is not none {
+    return ui.label("Hop, hop... Press Enter to skip.", style: ink.quiet)
+  }
+
   if app.game.is_won() { return ui.label(praise(app), style: ink.good) }
   previewed = app.game.preview(app.aim) catch refusal {
     return ui.label(explain(refusal), style: ink.warning)

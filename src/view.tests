@@ -10,10 +10,22 @@ const left = "\x1b[D"
 
 type Player { app: App = App.new(), session: ui.Session = ui.Session.new((80, 24)) }
 
-// Returns the text on the screen after these keys are typed.
-fn Player.press(edit self, keys: Str) -> Text {
+// Returns the text on the screen right after these keys are typed.
+fn Player.tap(edit self, keys: Str) -> Text {
   @session.send_keys(keys)
   @session.render((edit provider) => with ui.View = edit provider { show(edit @app) }).text()
+}
+
+fn Player.wait_for_hop(edit self) -> Text {
+  @session.advance(hop_time)
+  @tap("")
+}
+
+// Types these keys, and returns the text on the screen once the frogs have stopped hopping.
+fn Player.press(edit self, keys: Str) -> Text {
+  var screen = @tap(keys)
+  while @app.playback is not none { screen = @wait_for_hop() }
+  screen
 }
 
 // Returns the keys that line up a move.
@@ -85,7 +97,7 @@ test "every level fits the screen" {
 }
 
 // Returns the lines of the panel beside the table, leaving out the blank ones.
-fn side_panel(screen: Str) -> List<Text> {
+fn panel_lines(screen: Str) -> List<Text> {
   screen.lines().filter_map(line => {
     if not line.starts_with("│") { return none }
     inside =
@@ -97,20 +109,20 @@ fn side_panel(screen: Str) -> List<Text> {
 test "the preview shows a bounce hop by hop, before anything is spent" {
   var player = Player { app: App.new(3) }
   screen = player.press("ssd")
-  expect side_panel(screen) == ["A ← pool A+2 rod+1", "A →", "A →", "Total +3"]
+  expect panel_lines(screen) == ["A ← pool A+2 rod+1", "A →", "A →", "Total +3"]
   expect screen.contains("•  ←→(A 0) →[A+2]")
   expect screen.contains("Rubs left: 2 of 2")
 }
 
 test "the preview says what the tray takes" {
   var player = Player { app: App.new(6) }
-  expect side_panel(player.press("s")) == ["A → GND A0", "A ←", "Total +2, grounded +2"]
+  expect panel_lines(player.press("s")) == ["A → GND A0", "A ←", "Total +2, grounded +2"]
 }
 
 test "the preview shows a frog's charge changing through foil, though it stays put" {
   var player = Player { app: App.new(5) }
   screen = player.press("sssdd")
-  expect side_panel(screen) == ["A ↓ pool A+2 B+1", "A ↓ pool A0 rod0", "Total +1"]
+  expect panel_lines(screen) == ["A ↓ pool A+2 B+1", "A ↓ pool A0 rod0", "Total +1"]
   expect screen.contains("(B 0)") and screen.contains("[B+1]")
 }
 
@@ -131,7 +143,7 @@ test "in any game, the preview lists every hop and the frogs end up as its ghost
     before = player.press(player.keys_for(move))
     turn_count = player.app.game.turns.size
     after = player.press("\r")
-    listed = side_panel(before).filter(line => not line.starts_with("Total"))
+    listed = panel_lines(before).filter(line => not line.starts_with("Total"))
     expect not before.contains("…")
     if player.app.game.turns.size == turn_count {
       expect listed.is_empty()
@@ -154,4 +166,34 @@ test "every cell of the table has a background" {
   for row in drawn.runs() {
     expect tui.row_width(row.filter(run => run.style.background != :usual)) == drawn.columns
   }
+}
+
+test "a turn is acted out one hop at a time, with sparks where charge flows" {
+  var player = Player { app: App.new(3) }
+  expect player.tap("ssd\r").contains("+3      ·    (A 0)")
+  touching = player.wait_for_hop()
+  expect touching.contains("+1    (A+2)") and touching.count("*") == 8
+  expect panel_lines(touching) == ["A ← pool A+2 rod+1", "Total +3"]
+  expect player.wait_for_hop().contains("+1      ·    (A+2)")
+  expect player.wait_for_hop().contains("+1      ·      ·    (A+2)")
+  expect player.wait_for_hop().contains("Preview")
+}
+
+test "Enter skips the hopping without spending another rub" {
+  var player = Player { app: App.new(3) }
+  _ = player.tap("ssd")
+  if each(true, false) {
+    _ = player.tap("\r\r")
+  } else {
+    _ = player.tap("\r")
+    _ = player.tap(" ")
+  }
+
+  expect player.app.playback is none and player.app.game.turns.size == 1
+}
+
+test "other keys skip the hopping, and then do their own job" {
+  var player = Player { app: App.new(3) }
+  before = player.tap("ssd")
+  expect player.tap("\ru") == before
 }
