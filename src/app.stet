@@ -2,10 +2,13 @@
 import ./board { Direction, Square }
 import ./game { Game }
 import ./levels
+import ./solver
 import ./turn { Move, Turn }
 
 // A turn that's being acted out on the screen. The game already has its outcome.
 pub data Playback { turn: Turn, hops_shown: Size } where hops_shown <= turn.hops.size
+
+pub type Hint = lined_up(rubs_needed: Size) | hopeless
 
 pub type App {
   pub readonly level_index: Size,
@@ -15,6 +18,8 @@ pub type App {
   // The fewest rubs with which each level has been won, by its index.
   pub readonly records: Map<Size, Size> = Map(),
   pub readonly playback: Playback? = none,
+  pub readonly hint: Hint? = none,
+  pub is_showing_rules: Bool = false,
 }
 
 pub fn App.new(level_index: Size = 0) -> App {
@@ -68,6 +73,19 @@ pub fn App.advance_playback(edit self) {
 }
 
 pub fn App.skip_playback(edit self) { @playback = none }
+
+// Lines up the first move of a shortest way to win from here.
+pub fn App.give_hint(edit self) {
+  match solver.solve(@game.level, @game.frogs(), @game.rubs_left()) {
+    none => @hint = :hopeless
+    some(moves) => {
+      @aim = moves.first() else return  // The level is already won.
+      @hint = :lined_up(moves.size)
+    }
+  }
+}
+
+pub fn App.forget_hint(edit self) { @hint = none }
 
 // Takes back a move, and lines it up again so that it can be adjusted.
 pub fn App.undo(edit self) {

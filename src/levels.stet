@@ -131,8 +131,7 @@ pub const all: List<Level> = [
   },
   Level {
     title: "Earth Wire",
-    tip: "Foil that meets the tray is grounded too. "
-      + "From here on you have a spare rub, and a star for not needing it.",
+    tip: "Foil that meets the tray is grounded too.",
     board: Board.new("""
       ......
       ......
@@ -143,11 +142,12 @@ pub const all: List<Level> = [
     pads: [at(1, 2), at(3, 1)],
     cloths: [:silk],
     par: 3,
-    rubs: 4,
+    rubs: 3,
   },
   Level {
     title: "Clean Slate",
-    tip: "A frog with no charge follows any rod.",
+    tip: "A frog with no charge follows any rod. "
+      + "From here on you have a spare rub, but the star is for doing without it.",
     board: Board.new("""
       .......
       .====#.

@@ -1,7 +1,7 @@
 // What the screen shows, and what each key does.
 import extra/term_ui as ui
 import extra/tui { Key, Run, Style }
-import ./app { App, Playback }
+import ./app { App, Hint, Playback }
 import ./board { Direction }
 import ./game { Refusal }
 import ./hop_list
@@ -9,8 +9,12 @@ import ./ink { words }
 import ./level { Level }
 import ./levels
 import ./picture { Picture }
+import ./rules_page
 import ./scene { Piece }
 import ./turn { Turn }
+
+const least_columns = 80
+const least_rows = 24
 
 // The largest level, with its border.
 const table_width = 7 * picture.square_width + 2
@@ -38,6 +42,31 @@ table explain(refusal: Refusal) -> Str {
 
 // This runs again after every key or timer, so it changes the state only inside a handler.
 pub fn show(edit app: App) {
+  ui.with_size((columns, rows) => {
+    if columns < least_columns or rows < least_rows {
+      too_small()
+    } else if app.is_showing_rules {
+      rules_screen(edit app)
+    } else {
+      play_screen(edit app)
+    }
+  })
+}
+
+// The game waits, since a preview that's cut off would hide some hops.
+fn too_small() {
+  ui.text(
+    "The frogs need a window of {least_columns} by {least_rows}. Enlarge it, or press q to quit."
+  )
+  if ui.is_pressed(:char('q')) { ui.quit() }
+}
+
+fn rules_screen(edit app: App) {
+  ui.intercept_keys(_ => replace(edit app.is_showing_rules, false))
+  ui.panel("How to play", width: :fixed(least_columns), padding: (1, 0), () => rules_page.show())
+}
+
+fn play_screen(edit app: App) {
   if app.playback is not none { run_playback(edit app) }
   handle_keys(edit app)
   header(app)
@@ -50,7 +79,10 @@ pub fn show(edit app: App) {
   supplies(app)
   status(app)
   ui.label("Arrows move the rod   Tab cloth   Enter set it down", style: ink.quiet)
-  ui.label("u undo   r restart   n/p next/previous level   q quit", style: ink.quiet)
+  ui.label(
+    "u undo   r restart   h hint   n/p next/previous level   ? rules   q quit",
+    style: ink.quiet,
+  )
 }
 
 // Any key skips to the end of the turn. Enter and Space do only that, so that an impatient player
@@ -66,6 +98,12 @@ fn run_playback(edit app: App) {
 }
 
 fn handle_keys(edit app: App) {
+  // A hint is shown until the next key.
+  ui.intercept_keys(_ => {
+    app.forget_hint()
+    false
+  })
+
   for direction in Direction.all {
     (arrow, letter) = steering_keys(direction)
     if ui.is_pressed(arrow) or ui.is_pressed(letter) { app.move_rod(direction) }
@@ -75,6 +113,8 @@ fn handle_keys(edit app: App) {
   if ui.is_pressed(:enter) or ui.is_pressed(:char(' ')) { app.confirm() }
   if ui.is_pressed(:char('u')) or ui.is_pressed(:backspace) { app.undo() }
   if ui.is_pressed(:char('r')) { app.restart() }
+  if ui.is_pressed(:char('h')) { app.give_hint() }
+  if ui.is_pressed(:char('?')) { app.is_showing_rules = true }
   if ui.is_pressed(:char('n')) { app.change_level(1) }
   if ui.is_pressed(:char('p')) { app.change_level(-1) }
   if ui.is_pressed(:char('q')) { ui.quit() }
@@ -149,9 +189,19 @@ fn side_panel(app: App) {
     return ui.panel("Hops", width: :fill, () => hops(shown.turn, shown.hops_shown))
   }
 
+  if app.game.is_won() { return ui.panel("Home!", width: :fill, () => celebration()) }
   ui.panel("Preview", width: :fill, () => {
     if app.preview() is some(previewed) { hops(previewed, previewed.hops.size) }
   })
+}
+
+fn celebration() {
+  ui.spacer()
+  for line in [`\  ^‿^  /`, `\(   )/`, `_/ \_`, "", "Ribbit!"] {
+    ui.label(line, style: ink.good, align: :center)
+  }
+
+  ui.spacer()
 }
 
 fn hops(told: Turn, count: Size) {
@@ -186,6 +236,7 @@ fn status(app: App) {
   }
 
   if app.game.is_won() { return ui.label(praise(app), style: ink.good) }
+  if app.hint is some(hint) { return ui.label(advice(hint), style: ink.warning) }
   previewed = app.game.preview(app.aim) catch refusal {
     return ui.label(explain(refusal), style: ink.warning)
   }
@@ -194,6 +245,13 @@ fn status(app: App) {
     ui.label("That gets every frog home. Press Enter!", style: ink.good)
   } else {
     ui.label("Press Enter to rub the rod and set it here.")
+  }
+}
+
+fn advice(hint: Hint) -> Text {
+  match hint {
+    :lined_up(rubs) => "Hint: set the rod here. You're {rubs.with_noun("rub", "rubs")} from home."
+    :hopeless => "Hint: there's no way home from here. Press u to take a rub back."
   }
 }
 

@@ -79,7 +79,9 @@ test "the whole game can be won from the keyboard" {
     moves = solver.solve(puzzle, puzzle.frogs, puzzle.rubs) else panic("it can be won")
     for move in moves { _ = player.press(player.keys_for(move) + "\r") }
     screen = player.press("")
-    expect screen.contains("Perfect") and screen.count("^‿^") == puzzle.frogs.size
+
+    // One is in the side panel.
+    expect screen.contains("Perfect") and screen.count("^‿^") == puzzle.frogs.size + 1
     expect screen.contains("won every level") == (index == levels.all.size - 1)
     _ = player.press("\r")
   }
@@ -196,4 +198,118 @@ test "other keys skip the hopping, and then do their own job" {
   var player = Player { app: App.new(3) }
   before = player.tap("ssd")
   expect player.tap("\ru") == before
+}
+
+test "following the hints wins every level in its par" {
+  var player = Player { app: App.new(each(0..levels.all.size)) }
+  for rubs in reverse 1..=player.app.game.level.par {
+    expect player.press("h").contains("You're {rubs} rub")
+    expect not player.press("\r").contains("Hint")
+  }
+
+  won = player.press("")
+  expect won.contains("Perfect") and player.press("h") == won
+}
+
+test "a hint says when the level can't be won without an undo" {
+  var player = Player { app: App.new(3) }
+  _ = player.press("ssd\r")
+  expect player.press("h").contains("no way home")
+  expect not player.press("u").contains("no way home")
+}
+
+// Returns a move after which the shortest win is as long as it was before, if there is one.
+fn Player.wasted_move(self) -> Move? {
+  puzzle = @app.game.level
+  needed = solver.solve(puzzle, @app.game.frogs(), puzzle.par)?.size
+  for square in puzzle.board.squares() {
+    for cloth in puzzle.cloths {
+      played = @app.game.preview(Move { cloth, square }) catch _ { continue }
+      if solver.solve(puzzle, played.end().frogs, puzzle.par)?.size == needed { return played.move }
+    }
+  }
+
+  none
+}
+
+// Follows the hints, but wastes one rub at the first chance. Returns the last screen.
+fn Player.win_slowly(edit self) -> Text {
+  var has_wasted = false
+  while not @app.game.is_won() {
+    if not has_wasted and @wasted_move() is some(move) {
+      has_wasted = true
+      _ = @press(@keys_for(move) + "\r")
+    } else {
+      _ = @press("h\r")
+    }
+  }
+
+  @press("")
+}
+
+test "using the spare rub earns a tick, and winning in par turns it into a star for good" {
+  var player = Player { app: App.new(each(0..levels.all.size)) }
+  par = player.app.game.level.par
+  if player.app.game.level.rubs == par { return }
+
+  slow = "Home in {par + 1} rubs. It can be done in {par}."
+  expect player.win_slowly().contains(slow)
+  expect player.press("r").contains("✓")
+  for _ in 0..par { _ = player.press("h\r") }
+  _ = player.press("np")
+  screen = player.win_slowly()
+  expect screen.contains(slow) and screen.count("★") == 1 and not screen.contains("✓")
+}
+
+test "? shows all of the rules, and the key that closes them does nothing else" {
+  var player = Player {}
+  before = player.press("sdddd")
+  rules = player.press("?")
+  expect rules.contains("How to play") and rules.contains("any key") and not rules.contains("…")
+  expect player.press(each("\r", "q", "?", "a")) == before and not player.session.has_quit()
+}
+
+test "in a window that's too small the game waits, and q still quits" {
+  var player = Player {}
+  before = player.press("sdddd")
+  player.session.resize(each((79, 24), (80, 23)))
+  expect player.press("\r").contains("80 by 24")
+  player.session.resize((80, 24))
+  expect player.press("") == before
+  player.session.resize((1, 1))
+  _ = player.press("q")
+  expect player.session.has_quit()
+}
+
+test "no run of keys breaks the game" (choices: List<u8>) {
+  var player = Player {}
+  _ = player.tap("")
+  keys = "wasdsd\t\r\rurhhnp?x"
+  for choice in choices.first_items(60) {
+    if choice % 3 == 0 { _ = player.wait_for_hop() }
+    expect not player.tap("{Char(keys[choice % keys.size])}").contains("…")
+    expect player.app.game.level.board.has(player.app.aim.square)
+  }
+}
+
+test "the list of hops fits its panel, for every move in every position that can be reached" {
+  set_time_limit(120s)
+  puzzle = levels.all[each(0..levels.all.size)]
+  var seen = Set<List<Piece>>(), positions: List<List<Piece>> = [puzzle.frogs]
+  for _ in 0..puzzle.rubs {
+    for frogs in replace(edit positions, []) {
+      for square in puzzle.board.squares() {
+        for cloth in puzzle.cloths {
+          played = turn.play(puzzle.board, frogs, Move { cloth, square }) catch _ { continue }
+          lines = hop_list.lines(played) + [hop_list.totals(played)]
+          rows = lines.sum(line => tui.wrap(line, least_columns - table_width - 2).size)
+          expect rows <= table_height - 2
+          if not seen.has(played.end().frogs) {
+            seen.add(played.end().frogs)
+            positions.push(played.end().frogs)
+          }
+        }
+      }
+    }
+  }
 }

@@ -1,0 +1,37 @@
+// The rules, as they're shown to the player.
+import extra/term_ui as ui
+import ./ink
+
+const rules: [(Str, Str); 8] = [
+  ("Goal", "Get every frog onto the pad with its letter before the rubs run out."),
+  (
+    "Rod",
+    "Each rub gives it the cloth's charge. It can't be set on metal, or on or beside a frog.",
+  ),
+  (
+    "Hops",
+    "Frogs in the rod's row or column take turns to hop, once each for every unit it was given. "
+      + "Like charges hop away. Opposite or uncharged frogs hop closer.",
+  ),
+  (
+    "Touch",
+    "When a frog lands beside another frog or the rod, they pool their charge and share it evenly. "
+      + "Any remainder stays with the frog that landed.",
+  ),
+  ("~~~", "Foil pools the charge of all the frogs on one strip."),
+  ("/ /", "Glass insulates. Whatever is on it touches nothing."),
+  ("###", "The tray grounds everything that's joined to it."),
+  ("[A+1]", "In the preview, where a frog will end up and with what charge."),
+]
+
+pub fn show() {
+  for (heading, rule) in rules {
+    ui.row(() => {
+      ui.label(heading, style: ink.good, width: :fixed(7))
+      ui.text(rule, width: :fill)
+    })
+  }
+
+  ui.label("")
+  ui.label("Press any key to go back.", style: ink.quiet)
+}
