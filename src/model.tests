@@ -1,6 +1,5 @@
 // Compares whole turns with a slow model, which follows the rules as they're told to the player and
 // shares no code with the game.
-import arrays
 import ./board { Board, Square }
 import ./scene { Piece }
 import ./turn { Cloth, Move }
@@ -115,7 +114,7 @@ test "every turn on a random table matches the model, hop by hop" (
   placed: [(Coordinate, Coordinate, Charge); 5],
   cloth: Cloth,
 ) {
-  map = arrays.map(covers, row => row.map(cover => symbol(cover)).join("")).join("\n")
+  map = covers.map(row => row.map(cover => symbol(cover)).join("")).join("\n")
   table_top = Board.new(map)
   var frogs = List<Piece>()
   for (column, row, charge) in placed {
