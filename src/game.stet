@@ -28,9 +28,18 @@ pub fn Game.is_won(self) -> Bool {
   @level.is_solved_by(@frogs())
 }
 
+spec fn Game.allows(self, move: Move) -> Bool {
+  not @is_won()
+    and @turns.size < @level.rubs
+    and @level.cloths.has(move.cloth)
+    and turn.obstacle(@level.board, @frogs(), move.square) is none
+    and (turn.play(@level.board, @frogs(), move).hops.size catch _ { 0 }) > 0
+}
+
 // Shows what a move would do, or fails with the reason that it isn't allowed.
 pub fn Game.preview(self, move: Move) -> Turn fails Refusal {
   claim if succeeds { result == turn.play(@level.board, @frogs(), move) }
+  claim succeeds == @allows(move)
 
   if @is_won() { fail Refusal.already_won }
   if @rubs_left() == 0 { fail Refusal.out_of_rubs }
@@ -42,6 +51,7 @@ pub fn Game.preview(self, move: Move) -> Turn fails Refusal {
 
 pub fn Game.commit(edit self, move: Move) fails Refusal {
   // What the preview showed is what happens, and a move that's refused costs nothing.
+  claim succeeds == (old self).allows(move)
   claim @level == old @level
   claim if succeeds { @turns == old @turns + [(old self).preview(move)] }
   claim if fails { @turns == old @turns }

@@ -67,11 +67,16 @@ spec fn is_driven(rod: Piece, frog: Piece, to: Square) -> Bool {
 
 spec fn gap(a: Square, b: Square) -> Int { (a.row - b.row).abs() + (a.column - b.column).abs() }
 
-// Says that one frog moved as the rod drove it, and that only the tray changed the total charge.
+// Says that one frog moved as the rod drove it and as the hop's arrow shows, and that only the tray
+// changed the total charge.
 pub spec fn is_lawful(before: Scene, hop: Hop) -> Bool {
   hop.frog < before.frogs.size
     and hop.after.frogs.size == before.frogs.size
     and is_driven(before.rod, before.frogs[hop.frog], hop.after.frogs[hop.frog].square)
+    and hop.after.frogs[hop.frog].square.column
+      == before.frogs[hop.frog].square.column + hop.direction.across
+    and hop.after.frogs[hop.frog].square.row
+      == before.frogs[hop.frog].square.row + hop.direction.downward
     and hop.after.rod.square == before.rod.square
     and (every at in 0..before.frogs.size {
       at == hop.frog or hop.after.frogs[at].square == before.frogs[at].square
@@ -84,6 +89,11 @@ fn hop_by(board: Board, before: Scene, frog: Size) -> Hop? {
   require frog < before.frogs.size
   claim if result is some(hop) { hop.frog == frog and is_lawful(before, hop) }
   claim if result is some(hop) and is_orderly(board, before) { is_orderly(board, hop.after) }
+
+  // Charge is never lost on a table that has no tray.
+  claim if result is some(hop) and hop.touch is :grounded(_) {
+    any square: Square { board.has(square) and board.surface(square) == :tray }
+  }
 
   // A frog that's driven toward a free square does hop.
   claim if result is none and is_orderly(board, before) {
