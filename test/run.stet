@@ -31,6 +31,10 @@ fn main() {
   wait_for(terminal, edit screen, "First Hop")
   terminal.add("sdddd\r".bytes)
   wait_for(terminal, edit screen, "Home in 1 rub")
+
+  // A hint on the last level is the most work that any key causes.
+  terminal.add("ph".bytes)
+  wait_for(terminal, edit screen, "You're 4 rubs from home")
   terminal.add("q".bytes)
 
   // Read to the end, since it can't end while the terminal's buffer is full.
