@@ -17,3 +17,16 @@ SPEC.md is a short brief, so these were decided here.
 5. The preview shows every hop, and what it shows is what happens.
 6. I never get more rubs than the level allows, and I win just when every frog is on its own pad.
 7. Every level can be won within its rubs.
+
+## Other rules
+- A turn has a beat for each unit of the rub, even if the rod gives some away. In each beat every frog hops at most once, and the earliest letter that can hop goes first. So a blocked frog still hops if its way clears in that beat.
+- Each hop goes by the charges at that moment, and a rod with no charge left moves nothing.
+- Frogs don't shield each other from the rod, and don't push or pull each other.
+- Things touch only side by side, never diagonally. A frog beside foil or the tray doesn't touch it.
+- Shares round toward zero, so -3 between two frogs is -1 each, and another -1 for the one that landed.
+- Only where the frogs are at the end of a turn counts toward a win, and their charges don't.
+- A move that's not allowed, or that would make no frog hop, is refused and costs no rub.
+- Undo and hints are free and unlimited, and neither costs the star.
+- Changing level restarts it. Stars and ticks last until the program ends.
+- Any key skips the hopping. Enter and Space do only that, and other keys also do their usual job.
+- In a window smaller than 80 by 24 the game waits, and only q works.
