@@ -36,3 +36,11 @@ test "it says so if there's no terminal" {
   Terminal.attached = false
   expect main() == 1 and Log.lines.any(line => line.contains("can't use the terminal"))
 }
+
+test "Ctrl-C ends the program from the page of rules too" {
+  run_as_written()
+  Stdin.after(1s, "?")
+  Stdin.after(2s, "\x03")
+  Stdin.after(3s, "q")
+  expect main() == 130
+}
