@@ -28,6 +28,9 @@ pub fn Square.distance(self, other: Square) -> Int {
   (@column - other.column).abs() + (@row - other.row).abs()
 }
 
+// The claims measure with this, so that they don't share a slip in `distance`.
+pub spec fn gap(a: Square, b: Square) -> Int { (a.row - b.row).abs() + (a.column - b.column).abs() }
+
 // Returns none unless `other` is another square in the same row or column.
 pub fn Square.direction_to(self, other: Square) -> Direction? {
   if self == other { return none }

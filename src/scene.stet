@@ -1,5 +1,7 @@
 // The things on the table that hold charge, and how they share it when they touch.
-import ./board { Board, Direction, Square }
+import ./board { Board, Direction, Square, gap }
+
+part proofs/scene
 
 // A frog or the rod.
 pub data Piece { square: Square, charge: Int }
@@ -15,13 +17,49 @@ pub spec fn Scene.stands_as(self, other: Scene) -> Bool {
     and every at in 0..@frogs.size { @frogs[at].square == other.frogs[at].square }
 }
 
+pub spec fn Scene.has_piece_on(self, square: Square) -> Bool {
+  @rod.square == square or any frog in @frogs { frog.square == square }
+}
+
+spec fn is_metal(board: Board, square: Square) -> Bool {
+  board.has(square) and board.surface(square) is :foil | :tray
+}
+
+spec fn Scene.has_uninsulated_piece_on(self, board: Board, square: Square) -> Bool {
+  board.has(square) and board.surface(square) != :glass and @has_piece_on(square)
+}
+
+// Two squares touch if they're side by side, and both are metal or both hold a piece that isn't on
+// glass.
+spec fn Scene.are_touching(self, board: Board, a: Square, b: Square) -> Bool {
+  gap(a, b) == 1
+    and ((is_metal(board, a) and is_metal(board, b))
+      or (@has_uninsulated_piece_on(board, a) and @has_uninsulated_piece_on(board, b)))
+}
+
+// Says that a chain of at most this many touches leads from `start` to `end`.
+spec fn Scene.has_chain(self, board: Board, start: Square, end: Square, links: Int) -> Bool {
+  end == start
+    or (links > 0 and any via: Square {
+      @has_chain(board, start, via, links - 1) and @are_touching(board, via, end)
+    })
+}
+
+spec fn Scene.are_joined(self, board: Board, start: Square, end: Square) -> Bool {
+  any links: Size { @has_chain(board, start, end, links) }
+}
+
 pub fn Scene.is_occupied(self, square: Square) -> Bool {
+  claim result == @has_piece_on(square)
+
   @rod.square == square or @frogs.any(frog => frog.square == square)
 }
 
 // Says whether charge flows between two squares that are side by side. It flows from metal to
 // metal, and from piece to piece unless one is on glass. A piece is part of the square it's on.
 fn Scene.conducts(self, board: Board, from: Square, to: Square) -> Bool {
+  claim if gap(from, to) == 1 { result == @are_touching(board, from, to) }
+
   if not board.has(from) or not board.has(to) { return false }
   (here, there) = (board.surface(from), board.surface(to))
   if here == :glass or there == :glass { return false }
@@ -29,13 +67,13 @@ fn Scene.conducts(self, board: Board, from: Square, to: Square) -> Bool {
 }
 
 spec fn Scene.joins(self, board: Board, pool: [Square], square: Square) -> Bool {
-  any member in pool {
-    member.distance(square) == 1 and @conducts(board, member, square)
-  }
+  any member in pool { @are_touching(board, member, square) }
 }
 
 // Finds the squares that charge can reach from `start`, including that one.
 pub fn Scene.pool(self, board: Board, start: Square) -> List<Square> {
+  // A square is in the pool just when a chain of touches leads to it.
+  claim every square: Square { result.has(square) == @are_joined(board, start, square) }
   claim result.has(start)
 
   // Nothing that touches the pool is left out.
@@ -68,6 +106,13 @@ pub fn Scene.pool(self, board: Board, start: Square) -> List<Square> {
     explored += 1
   }
 
+  prove every square in pool {
+    every other: Square {
+      if @are_touching(board, square, other) { pool.has(other) }
+    }
+  }
+
+  proof pool_is_exact(self, board, start, pool)
   pool
 }
 

@@ -1,5 +1,5 @@
 // One turn: the rod is rubbed and set down, and the frogs hop.
-import ./board { Board, Direction, Square }
+import ./board { Board, Direction, Square, gap }
 import ./scene { Piece, Scene, Touch }
 
 // `charge` is what the rod holds after a rub, whatever it held before.
@@ -64,8 +64,6 @@ spec fn is_driven(rod: Piece, frog: Piece, to: Square) -> Bool {
     and gap(to, frog.square) == 1
     and gap(to, rod.square) == gap(frog.square, rod.square) + if are_alike { 1 } else { -1 }
 }
-
-spec fn gap(a: Square, b: Square) -> Int { (a.row - b.row).abs() + (a.column - b.column).abs() }
 
 // Says that one frog moved as the rod drove it and as the hop's arrow shows, and that only the tray
 // changed the total charge.
