@@ -116,11 +116,19 @@ pub fn Scene.pool(self, board: Board, start: Square) -> List<Square> {
   pool
 }
 
+spec fn Scene.pieces_on(self, squares: [Square]) -> [Piece] {
+  (@frogs + [@rod]).filter(piece => squares.has(piece.square))
+}
+
 pub fn Scene.pieces_in(self, pool: [Square]) -> Int {
+  claim result == @pieces_on(pool).size
+
   @frogs.count(frog => pool.has(frog.square)) + if pool.has(@rod.square) { 1 } else { 0 }
 }
 
 pub fn Scene.charge_in(self, pool: [Square]) -> Int {
+  claim result == @pieces_on(pool).sum(piece => piece.charge)
+
   @frogs.sum(frog => frog.charge_in(pool)) + @rod.charge_in(pool)
 }
 
@@ -157,6 +165,18 @@ fn Scene.fill(edit self, pool: [Square], charge: Int) {
 // Shares out the pool's charge. Shares round toward zero, so that plus and minus behave alike.
 fn Scene.share(edit self, pool: [Square], lander: Size) {
   require lander < @frogs.size, pool.has(@frogs[lander].square)
+  spec before = old self
+  spec sharers = before.pieces_on(pool)
+  spec heap = sharers.sum(piece => piece.charge)
+  spec equal_share = heap / sharers.size
+  claim @stands_as(before) and @total_charge() == before.total_charge()
+  claim @frogs[lander].charge == heap - equal_share * (sharers.size - 1)
+  claim every at, frog in before.frogs {
+    at == lander
+      or @frogs[at].charge == if pool.has(frog.square) { equal_share } else { frog.charge }
+  }
+
+  claim @rod.charge == if pool.has(@rod.square) { equal_share } else { before.rod.charge }
 
   (total, count) = (@charge_in(pool), @pieces_in(pool))
   @fill(pool, total / count)
@@ -170,33 +190,56 @@ pub spec fn Touch.drained(self) -> Int {
   if self is :grounded(charge) { charge } else { 0 }
 }
 
+// Lists the frogs and the rod that are joined to a square.
+spec fn Scene.pieces_joined_to(self, board: Board, start: Square) -> [Piece] {
+  (@frogs + [@rod]).filter(piece => @are_joined(board, start, piece.square))
+}
+
+spec fn Scene.is_grounded(self, board: Board, start: Square) -> Bool {
+  any square: Square {
+    @are_joined(board, start, square) and board.has(square) and board.surface(square) == :tray
+  }
+}
+
+// Says that charge flowed as it should when the frog `lander` landed. Everything that's joined to
+// it gets an equal share, and it gets the remainder too, unless the tray takes it all.
+pub spec fn Scene.settles_to(self, board: Board, lander: Size, after: Scene, touch: Touch) -> Bool {
+  if lander >= @frogs.size or not after.stands_as(self) { return false }
+  landing = @frogs[lander].square
+  sharers = @pieces_joined_to(board, landing)
+  total = sharers.sum(piece => piece.charge)
+  is_grounded = @is_grounded(board, landing)
+  left = if is_grounded { 0 } else { total }
+  equal_share = left / sharers.size
+  is_told_right = match touch {
+    :grounded(drained) => is_grounded and drained == total
+    :shared => not is_grounded and sharers.size > 1
+    :nothing => not is_grounded and sharers.size == 1
+  }
+
+  is_told_right
+    and after.frogs[lander].charge == left - equal_share * (sharers.size - 1)
+    and (every at, frog in @frogs {
+      at == lander
+        or after.frogs[at].charge
+          == if @are_joined(board, landing, frog.square) { equal_share } else { frog.charge }
+    })
+    and after.rod.charge
+      == if @are_joined(board, landing, @rod.square) { equal_share } else { @rod.charge }
+}
+
 // Lets charge flow after the frog `lander` has landed.
 pub fn Scene.settle(edit self, board: Board, lander: Size) -> Touch {
   require lander < @frogs.size
-  spec before = old self
-  spec joined = before.pool(board, before.frogs[lander].square)
-  spec total = before.charge_in(joined)
-  spec count = before.pieces_in(joined)
-  spec is_grounded = any square in joined { board.surface(square) == :tray }
-  spec equal_share = if is_grounded { 0 } else { total / count }
-  spec remainder = if is_grounded { 0 } else { total - equal_share * count }
+  claim (old self).settles_to(board, lander, self, result)
 
   // Only the tray changes the total.
-  claim @total_charge() + result.drained() == before.total_charge()
-  claim (result is :grounded(_)) == is_grounded
-
-  // Everything in the pool gets an equal share, and the lander gets the remainder too.
-  claim @stands_as(before)
-  claim @frogs[lander].charge == equal_share + remainder
-  claim every at, frog in before.frogs {
-    if at != lander {
-      @frogs[at].charge == if joined.has(frog.square) { equal_share } else { frog.charge }
-    }
-  }
-
-  claim @rod.charge == if joined.has(@rod.square) { equal_share } else { before.rod.charge }
+  claim @total_charge() + result.drained() == (old self).total_charge()
 
   pool = @pool(board, @frogs[lander].square)
+  proof pool_holds_the_sharers(self, board, @frogs[lander].square, pool)
+  prove @is_grounded(board, @frogs[lander].square)
+    == any square in pool { board.has(square) and board.surface(square) == :tray }
   if pool.any(square => board.surface(square) == :tray) {
     drained = @charge_in(pool)
     @fill(pool, 0)

@@ -65,9 +65,15 @@ spec fn is_driven(rod: Piece, frog: Piece, to: Square) -> Bool {
     and gap(to, rod.square) == gap(frog.square, rod.square) + if are_alike { 1 } else { -1 }
 }
 
-// Says that one frog moved as the rod drove it and as the hop's arrow shows, and that only the tray
-// changed the total charge.
-pub spec fn is_lawful(before: Scene, hop: Hop) -> Bool {
+// The scene as a frog lands on this square, before any charge has flowed.
+spec fn landed(before: Scene, frog: Size, square: Square) -> Scene {
+  if frog >= before.frogs.size { return before }
+  Scene { ..before, frogs: before.frogs.with_item_at(frog, Piece { ..before.frogs[frog], square }) }
+}
+
+// Says that one frog moved as the rod drove it and as the hop's arrow shows, that charge was then
+// shared or grounded from where it landed, and that only the tray changed the total.
+pub spec fn is_lawful(board: Board, before: Scene, hop: Hop) -> Bool {
   hop.frog < before.frogs.size
     and hop.after.frogs.size == before.frogs.size
     and is_driven(before.rod, before.frogs[hop.frog], hop.after.frogs[hop.frog].square)
@@ -79,13 +85,15 @@ pub spec fn is_lawful(before: Scene, hop: Hop) -> Bool {
     and (every at in 0..before.frogs.size {
       at == hop.frog or hop.after.frogs[at].square == before.frogs[at].square
     })
+    and landed(before, hop.frog, hop.after.frogs[hop.frog].square)
+      .settles_to(board, hop.frog, hop.after, hop.touch)
     and hop.after.total_charge() + hop.touch.drained() == before.total_charge()
 }
 
 // Returns the hop that a frog would make now, or none if nothing drives it or its way is blocked.
 fn hop_by(board: Board, before: Scene, frog: Size) -> Hop? {
   require frog < before.frogs.size
-  claim if result is some(hop) { hop.frog == frog and is_lawful(before, hop) }
+  claim if result is some(hop) { hop.frog == frog and is_lawful(board, before, hop) }
   claim if result is some(hop) and is_orderly(board, before) { is_orderly(board, hop.after) }
 
   // Charge is never lost on a table that has no tray.
@@ -108,6 +116,7 @@ fn hop_by(board: Board, before: Scene, frog: Size) -> Hop? {
 
   var after = before
   after.frogs[frog].square = landing
+  prove after == landed(before, frog, landing)
   touch = after.settle(board, frog)
   Hop { frog, direction, touch, after }
 }
@@ -115,7 +124,10 @@ fn hop_by(board: Board, before: Scene, frog: Size) -> Hop? {
 // The first frog that can hop goes first. So one that's blocked still gets its hop in this beat if
 // the way clears.
 fn next_hop(board: Board, before: Scene, have_hopped: [Size]) -> Hop? {
-  claim if result is some(hop) { is_lawful(before, hop) and not have_hopped.has(hop.frog) }
+  claim if result is some(hop) {
+    is_lawful(board, before, hop) and not have_hopped.has(hop.frog)
+  }
+
   claim if result is some(hop) and is_orderly(board, before) { is_orderly(board, hop.after) }
 
   for frog in 0..before.frogs.size {
@@ -142,7 +154,7 @@ spec fn Turn.drained(self) -> Int { @hops.sum(hop => hop.touch.drained()) }
 spec fn Turn.is_sound(self, board: Board) -> Bool {
   @end().frogs.size == @start.frogs.size
     and @end().total_charge() + @drained() == @start.total_charge()
-    and (every at, hop in @hops { is_lawful(@scene(at), hop) })
+    and (every at, hop in @hops { is_lawful(board, @scene(at), hop) })
     and if is_orderly(board, @start) {
       every hop in @hops { is_orderly(board, hop.after) }
     } else {
@@ -164,7 +176,7 @@ pub fn play(board: Board, frogs: [Piece], move: Move) -> Turn {
   }
 
   claim if succeeds {
-    every at, hop in result.hops { is_lawful(result.scene(at), hop) }
+    every at, hop in result.hops { is_lawful(board, result.scene(at), hop) }
   }
 
   // Only the rub and the tray change the total charge.

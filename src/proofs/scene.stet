@@ -43,3 +43,8 @@ proof fn pool_is_exact(scene: Scene, board: Board, start: Square, pool: List<Squ
     chains_stay_inside(scene, board, start, pool, links)
   }
 }
+
+proof fn pool_holds_the_sharers(scene: Scene, board: Board, start: Square, pool: [Square]) {
+  require every square: Square { pool.has(square) == scene.are_joined(board, start, square) }
+  claim scene.pieces_on(pool) == scene.pieces_joined_to(board, start)
+}
