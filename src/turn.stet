@@ -2,6 +2,8 @@
 import ./board { Board, Direction, Square, gap }
 import ./scene { Piece, Scene, Touch }
 
+part proofs/turn
+
 // `charge` is what the rod holds after a rub, whatever it held before.
 pub table Cloth | charge: Int {
   fur           | -3
@@ -36,8 +38,8 @@ fn force(rod: Piece, frog: Piece) -> Direction? {
   if frog.charge.sign() == rod.charge.sign() { toward.opposite() } else { toward }
 }
 
-// `after` is the scene once the frog has landed and charge has flowed.
-pub data Hop { frog: Size, direction: Direction, touch: Touch, after: Scene }
+// Beats count from 0. `after` is the scene once the frog has landed and charge has flowed.
+pub data Hop { beat: Size, frog: Size, direction: Direction, touch: Touch, after: Scene }
 
 pub fn Hop.landing(self) -> Square { @after.frogs[@frog].square }
 
@@ -59,6 +61,7 @@ spec fn is_in_line(a: Square, b: Square) -> Bool { a.row == b.row or a.column ==
 spec fn is_driven(rod: Piece, frog: Piece, to: Square) -> Bool {
   are_alike = (rod.charge > 0 and frog.charge > 0) or (rod.charge < 0 and frog.charge < 0)
   rod.charge != 0
+    and frog.square != rod.square
     and is_in_line(frog.square, rod.square)
     and is_in_line(to, rod.square)
     and gap(to, frog.square) == 1
@@ -90,10 +93,20 @@ pub spec fn is_lawful(board: Board, before: Scene, hop: Hop) -> Bool {
     and hop.after.total_charge() + hop.touch.drained() == before.total_charge()
 }
 
+// Says that the rod is driving this frog toward a free square of the table.
+pub spec fn can_hop(board: Board, scene: Scene, frog: Int) -> Bool {
+  0 <= frog < scene.frogs.size and any to: Square {
+    is_driven(scene.rod, scene.frogs[frog], to) and board.has(to) and not scene.has_piece_on(to)
+  }
+}
+
 // Returns the hop that a frog would make now, or none if nothing drives it or its way is blocked.
-fn hop_by(board: Board, before: Scene, frog: Size) -> Hop? {
+fn hop_by(board: Board, before: Scene, beat: Size, frog: Size) -> Hop? {
   require frog < before.frogs.size
-  claim if result is some(hop) { hop.frog == frog and is_lawful(board, before, hop) }
+  claim if result is some(hop) {
+    hop.beat == beat and hop.frog == frog and is_lawful(board, before, hop)
+  }
+
   claim if result is some(hop) and is_orderly(board, before) { is_orderly(board, hop.after) }
 
   // Charge is never lost on a table that has no tray.
@@ -102,13 +115,7 @@ fn hop_by(board: Board, before: Scene, frog: Size) -> Hop? {
   }
 
   // A frog that's driven toward a free square does hop.
-  claim if result is none and is_orderly(board, before) {
-    every to: Square {
-      not is_driven(before.rod, before.frogs[frog], to)
-        or not board.has(to)
-        or before.is_occupied(to)
-    }
-  }
+  claim (result is not none) == can_hop(board, before, frog)
 
   direction = try force(before.rod, before.frogs[frog])
   landing = before.frogs[frog].square.next(direction)
@@ -118,20 +125,25 @@ fn hop_by(board: Board, before: Scene, frog: Size) -> Hop? {
   after.frogs[frog].square = landing
   prove after == landed(before, frog, landing)
   touch = after.settle(board, frog)
-  Hop { frog, direction, touch, after }
+  Hop { beat, frog, direction, touch, after }
 }
 
 // The first frog that can hop goes first. So one that's blocked still gets its hop in this beat if
 // the way clears.
-fn next_hop(board: Board, before: Scene, have_hopped: [Size]) -> Hop? {
+fn next_hop(board: Board, before: Scene, beat: Size, have_hopped: [Size]) -> Hop? {
   claim if result is some(hop) {
     is_lawful(board, before, hop) and not have_hopped.has(hop.frog)
   }
 
   claim if result is some(hop) and is_orderly(board, before) { is_orderly(board, hop.after) }
 
+  claim if result is some(hop) { hop.beat == beat }
+  claim every frog in 0..(result?.frog else before.frogs.size) {
+    have_hopped.has(frog) or not can_hop(board, before, frog)
+  }
+
   for frog in 0..before.frogs.size {
-    if not have_hopped.has(frog) and hop_by(board, before, frog) is some(hop) { return hop }
+    if not have_hopped.has(frog) and hop_by(board, before, beat, frog) is some(hop) { return hop }
   }
 
   none
@@ -162,6 +174,40 @@ spec fn Turn.is_sound(self, board: Board) -> Bool {
     }
 }
 
+// Says that the frog is among those that hop in this beat, within the first `hop_count` hops.
+spec fn has_hopped(hops: [Hop], hop_count: Int, beat: Int, frog: Int) -> Bool {
+  any at, hop in hops { at < hop_count and hop.beat == beat and hop.frog == frog }
+}
+
+// Says that the beats come in order, and that in each a frog hops at most once, and only when no
+// earlier frog that still has its hop can take it.
+spec fn Turn.takes_turns(self, board: Board) -> Bool {
+  every at, hop in @hops {
+    (every earlier in 0..at { @hops[earlier].beat <= hop.beat })
+      and not has_hopped(@hops, at, hop.beat, hop.frog)
+      and every frog in 0..hop.frog {
+        has_hopped(@hops, at, hop.beat, frog) or not can_hop(board, @scene(at), frog)
+      }
+  }
+}
+
+// Says that when this beat ended, every frog had either had its hop or couldn't take it.
+spec fn Turn.finishes_beat(self, board: Board, beat: Int) -> Bool {
+  any hop_count in 0..=@hops.size {
+    (every at, hop in @hops { (at < hop_count) == (hop.beat <= beat) })
+      and every frog in 0..@start.frogs.size {
+        has_hopped(@hops, hop_count, beat, frog) or not can_hop(board, @scene(hop_count), frog)
+      }
+  }
+}
+
+// Says that the turn has just this many beats, and that each is played in full.
+spec fn Turn.keeps_time(self, board: Board, beats: Int) -> Bool {
+  @takes_turns(board)
+    and (every hop in @hops { hop.beat < beats })
+    and every beat in 0..beats { @finishes_beat(board, beat) }
+}
+
 // Works out a whole turn, without changing anything. Fails if the rod can't be set there.
 pub fn play(board: Board, frogs: [Piece], move: Move) -> Turn {
   claim fails == (obstacle(board, frogs, move.square) is not none)
@@ -179,6 +225,9 @@ pub fn play(board: Board, frogs: [Piece], move: Move) -> Turn {
     every at, hop in result.hops { is_lawful(board, result.scene(at), hop) }
   }
 
+  // There's a beat for each unit of the rub, and none is cut short.
+  claim if succeeds { result.keeps_time(board, move.cloth.charge.abs()) }
+
   // Only the rub and the tray change the total charge.
   claim if succeeds {
     result.end().total_charge()
@@ -195,16 +244,24 @@ pub fn play(board: Board, frogs: [Piece], move: Move) -> Turn {
   rod = Piece { square: move.square, charge: move.cloth.charge }
   var turn = Turn { move, start: Scene { frogs, rod }, hops: [] }
   spec start = turn.start
-  for _ in 0..move.cloth.beats() {
+  for beat in 0..move.cloth.beats() {
     invariant turn.start == start and turn.is_sound(board)
+    invariant turn.keeps_time(board, beat)
 
     var have_hopped = List<Size>()
-    while next_hop(board, turn.end(), have_hopped) is some(hop) {
+    while next_hop(board, turn.end(), beat, have_hopped) is some(hop) {
       invariant turn.start == start and turn.is_sound(board)
+      invariant turn.is_in_beat(board, beat, have_hopped)
 
+      spec before = turn
+      spec had_hopped = have_hopped
+      spec latest = hop
       have_hopped.push(hop.frog)
       turn.hops.push(hop)
+      proof hop_keeps_time(board, before, latest, turn, had_hopped, have_hopped)
     }
+
+    proof beat_ends(board, turn, beat, have_hopped)
   }
 
   turn

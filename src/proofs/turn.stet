@@ -1,0 +1,68 @@
+// Why the loops of `play` give each beat its hops, in order and in full.
+part of turn
+
+// What holds partway through a beat.
+spec fn Turn.is_in_beat(self, board: Board, beat: Int, have_hopped: [Size]) -> Bool {
+  @takes_turns(board)
+    and (every hop in @hops { hop.beat <= beat })
+    and (every earlier in 0..beat { @finishes_beat(board, earlier) })
+    and every frog: Size {
+      have_hopped.has(frog) == has_hopped(@hops, @hops.size, beat, frog)
+    }
+}
+
+spec fn Turn.follows(self, before: Turn, hop: Hop) -> Bool {
+  @start == before.start and @hops == before.hops + [hop]
+}
+
+proof fn past_is_kept(before: Turn, hop: Hop, after: Turn) {
+  require after.follows(before, hop)
+  claim every at in 0..=before.hops.size { after.scene(at) == before.scene(at) }
+  claim every at in 0..=before.hops.size {
+    every beat: Int {
+      every frog: Int {
+        has_hopped(after.hops, at, beat, frog) == has_hopped(before.hops, at, beat, frog)
+      }
+    }
+  }
+}
+
+proof fn beat_stays_finished(board: Board, before: Turn, hop: Hop, after: Turn, beat: Size) {
+  require after.follows(before, hop), beat < hop.beat, before.finishes_beat(board, beat)
+  claim after.finishes_beat(board, beat)
+
+  past_is_kept(before, hop, after)
+}
+
+proof fn hop_keeps_time(
+  board: Board,
+  before: Turn,
+  hop: Hop,
+  after: Turn,
+  had_hopped: [Size],
+  have_hopped: [Size],
+) {
+  require after.follows(before, hop), before.is_in_beat(board, hop.beat, had_hopped)
+  require have_hopped == had_hopped + [hop.frog], not had_hopped.has(hop.frog)
+  require every frog in 0..hop.frog {
+    had_hopped.has(frog) or not can_hop(board, before.end(), frog)
+  }
+
+  claim after.is_in_beat(board, hop.beat, have_hopped)
+
+  prove after.takes_turns(board) by { past_is_kept(before, hop, after) }
+  prove every beat in 0..hop.beat { after.finishes_beat(board, beat) } by {
+    beat_stays_finished(board, before, hop, after, beat)
+  }
+}
+
+proof fn beat_ends(board: Board, played: Turn, beat: Size, have_hopped: [Size]) {
+  require played.is_in_beat(board, beat, have_hopped)
+  require every frog in 0..played.start.frogs.size {
+    have_hopped.has(frog) or not can_hop(board, played.end(), frog)
+  }
+
+  claim played.keeps_time(board, beat + 1)
+
+  prove played.finishes_beat(board, beat)
+}
