@@ -24,6 +24,11 @@ pub type Obstacle = edge | metal | frog | frog_beside
 // Says why the rod can't be set on a square. It mustn't start out touching anything, since charge
 // only flows when a frog lands.
 pub fn obstacle(board: Board, frogs: [Piece], square: Square) -> Obstacle? {
+  claim (result is none)
+    == (board.has(square)
+      and board.surface(square) is :wood | :glass
+      and every frog in frogs { gap(frog.square, square) > 1 })
+
   if not board.has(square) { return :edge }
   if frogs.any(frog => frog.square == square) { return :frog }
   if board.surface(square).is_metal { return :metal }
@@ -208,6 +213,20 @@ spec fn Turn.keeps_time(self, board: Board, beats: Int) -> Bool {
     and every beat in 0..beats { @finishes_beat(board, beat) }
 }
 
+spec fn Turn.hops_of(self, frog: Int) -> Int { @hops.count(hop => hop.frog == frog) }
+
+// Says that at some point the rod wasn't driving this frog, or its way was blocked.
+spec fn Turn.holds_up(self, board: Board, frog: Int) -> Bool {
+  any hop_count in 0..=@hops.size { not can_hop(board, @scene(hop_count), frog) }
+}
+
+// Says that each frog hopped this many times, or fewer if it was held up.
+spec fn Turn.gives_each_frog(self, board: Board, hop_count: Int) -> Bool {
+  every frog in 0..@start.frogs.size {
+    @hops_of(frog) == hop_count or (@hops_of(frog) < hop_count and @holds_up(board, frog))
+  }
+}
+
 // Works out a whole turn, without changing anything. Fails if the rod can't be set there.
 pub fn play(board: Board, frogs: [Piece], move: Move) -> Turn {
   claim fails == (obstacle(board, frogs, move.square) is not none)
@@ -228,6 +247,9 @@ pub fn play(board: Board, frogs: [Piece], move: Move) -> Turn {
   // There's a beat for each unit of the rub, and none is cut short.
   claim if succeeds { result.keeps_time(board, move.cloth.charge.abs()) }
 
+  // Whatever the hops say about their beats, no frog gets an extra hop or is cheated of one.
+  claim if succeeds { result.gives_each_frog(board, move.cloth.charge.abs()) }
+
   // Only the rub and the tray change the total charge.
   claim if succeeds {
     result.end().total_charge()
@@ -246,12 +268,13 @@ pub fn play(board: Board, frogs: [Piece], move: Move) -> Turn {
   spec start = turn.start
   for beat in 0..move.cloth.beats() {
     invariant turn.start == start and turn.is_sound(board)
-    invariant turn.keeps_time(board, beat)
+    invariant turn.keeps_time(board, beat) and turn.gives_each_frog(board, beat)
 
     var have_hopped = List<Size>()
     while next_hop(board, turn.end(), beat, have_hopped) is some(hop) {
       invariant turn.start == start and turn.is_sound(board)
       invariant turn.is_in_beat(board, beat, have_hopped)
+      invariant turn.is_counted(board, beat, have_hopped)
 
       spec before = turn
       spec had_hopped = have_hopped
@@ -259,6 +282,7 @@ pub fn play(board: Board, frogs: [Piece], move: Move) -> Turn {
       have_hopped.push(hop.frog)
       turn.hops.push(hop)
       proof hop_keeps_time(board, before, latest, turn, had_hopped, have_hopped)
+      proof hop_is_counted(board, before, latest, turn, had_hopped, have_hopped)
     }
 
     proof beat_ends(board, turn, beat, have_hopped)

@@ -66,3 +66,26 @@ proof fn beat_ends(board: Board, played: Turn, beat: Size, have_hopped: [Size]) 
 
   prove played.finishes_beat(board, beat)
 }
+
+// Says what `gives_each_frog` does, partway through a beat.
+spec fn Turn.is_counted(self, board: Board, beat: Int, have_hopped: [Size]) -> Bool {
+  every frog in 0..@start.frogs.size {
+    due = beat + Int(have_hopped.has(frog))
+    @hops_of(frog) == due or (@hops_of(frog) < due and @holds_up(board, frog))
+  }
+}
+
+proof fn hop_is_counted(
+  board: Board,
+  before: Turn,
+  hop: Hop,
+  after: Turn,
+  had_hopped: [Size],
+  have_hopped: [Size],
+) {
+  require after.follows(before, hop), before.is_counted(board, hop.beat, had_hopped)
+  require have_hopped == had_hopped + [hop.frog], not had_hopped.has(hop.frog)
+  claim after.is_counted(board, hop.beat, have_hopped)
+
+  past_is_kept(before, hop, after)
+}
