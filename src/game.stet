@@ -12,11 +12,37 @@ pub type Game { pub readonly level: Level, pub readonly turns: List<Turn> }
     taken.end().frogs.size == @level.frogs.size and turn.are_apart(@level.board, taken.end().frogs)
   }
 
+  // Each turn starts where the one before it ended, and is what a move that was allowed there does.
+  claim every at, taken in @turns {
+    taken.start.frogs == frogs_after(@level, @turns[..at]) and was_played(@level, taken)
+  }
+
+spec fn frogs_after(level: Level, turns: [Turn]) -> [Piece] {
+  if turns.size == 0 { level.frogs } else { turns[turns.size - 1].end().frogs }
+}
+
+spec fn are_home(level: Level, frogs: [Piece]) -> Bool {
+  frogs.size == level.pads.size and every at, pad in level.pads { frogs[at].square == pad }
+}
+
+spec fn was_played(level: Level, taken: Turn) -> Bool {
+  taken.obeys_the_rules(level.board)
+    and level.cloths.has(taken.move.cloth)
+    and taken.hops.size > 0
+    and not are_home(level, taken.start.frogs)
+}
+
 pub type Refusal = already_won | out_of_rubs | no_such_cloth | blocked(Obstacle) | nothing_hops
 
-pub fn Game.new(take level: Level) -> Game { Game { level, turns: [] } }
+pub fn Game.new(take level: Level) -> Game {
+  claim result.level == old level and result.turns.size == 0
+
+  Game { level, turns: [] }
+}
 
 pub fn Game.frogs(self) -> [Piece] {
+  claim result == frogs_after(@level, @turns)
+
   if @turns.last() is some(latest) { latest.end().frogs } else { @level.frogs }
 }
 
@@ -60,6 +86,35 @@ pub fn Game.commit(edit self, move: Move) fails Refusal {
 }
 
 // Takes back the last turn along with its rub, and returns it.
-pub fn Game.undo(edit self) -> Turn? { @turns.pop() }
+pub fn Game.undo(edit self) -> Turn? {
+  claim @level == old @level
+  claim (result is none) == (old @turns.size == 0)
+  claim if result is some(undone) { @turns + [undone] == old @turns } else { @turns.size == 0 }
 
-pub fn Game.restart(edit self) { @turns.clear() }
+  // The player is back where that move was made, with one more rub.
+  claim if result is some(undone) {
+    @frogs() == undone.start.frogs and @rubs_left() == (old self).rubs_left() + 1
+  }
+
+  @turns.pop()
+}
+
+pub fn Game.restart(edit self) {
+  claim @level == old @level and @turns.size == 0
+  claim @frogs() == @level.frogs and @rubs_left() == @level.rubs
+
+  @turns.clear()
+}
+
+// After any number of a game's turns, the frogs hold what they began with and what the rubs gave,
+// less what the tray took and what was left on the rod.
+pub proof fn charge_is_accounted_for(game: Game, turn_count: Size) {
+  require turn_count <= game.turns.size
+
+  spec so_far = game.turns[..turn_count]
+  claim frogs_after(game.level, so_far).sum(frog => frog.charge)
+    == game.level.frogs.sum(frog => frog.charge)
+      + so_far.sum(taken => taken.move.cloth.charge - taken.drained() - taken.end().rod.charge)
+
+  if turn_count > 0 { charge_is_accounted_for(game, turn_count - 1) }
+}

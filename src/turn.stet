@@ -21,13 +21,16 @@ pub data Move { cloth: Cloth, square: Square }
 
 pub type Obstacle = edge | metal | frog | frog_beside
 
+spec fn has_room_for_rod(board: Board, frogs: [Piece], square: Square) -> Bool {
+  board.has(square)
+    and board.surface(square) is :wood | :glass
+    and every frog in frogs { gap(frog.square, square) > 1 }
+}
+
 // Says why the rod can't be set on a square. It mustn't start out touching anything, since charge
 // only flows when a frog lands.
 pub fn obstacle(board: Board, frogs: [Piece], square: Square) -> Obstacle? {
-  claim (result is none)
-    == (board.has(square)
-      and board.surface(square) is :wood | :glass
-      and every frog in frogs { gap(frog.square, square) > 1 })
+  claim (result is none) == has_room_for_rod(board, frogs, square)
 
   if not board.has(square) { return :edge }
   if frogs.any(frog => frog.square == square) { return :frog }
@@ -166,7 +169,7 @@ pub fn Turn.scene(self, hop_count: Size) -> read Scene {
 
 pub fn Turn.end(self) -> read Scene { @scene(@hops.size) }
 
-spec fn Turn.drained(self) -> Int { @hops.sum(hop => hop.touch.drained()) }
+pub spec fn Turn.drained(self) -> Int { @hops.sum(hop => hop.touch.drained()) }
 
 spec fn Turn.is_sound(self, board: Board) -> Bool {
   @end().frogs.size == @start.frogs.size
@@ -227,9 +230,19 @@ spec fn Turn.gives_each_frog(self, board: Board, hop_count: Int) -> Bool {
   }
 }
 
+// Says that the turn is its move, played by the rules from the frogs that it starts with.
+pub spec fn Turn.obeys_the_rules(self, board: Board) -> Bool {
+  opaque
+  has_room_for_rod(board, @start.frogs, @move.square)
+    and @start.rod == Piece { square: @move.square, charge: @move.cloth.charge }
+    and @is_sound(board)
+    and @keeps_time(board, @move.cloth.charge.abs())
+}
+
 // Works out a whole turn, without changing anything. Fails if the rod can't be set there.
 pub fn play(board: Board, frogs: [Piece], move: Move) -> Turn {
   claim fails == (obstacle(board, frogs, move.square) is not none)
+  claim if succeeds { result.move == move and result.obeys_the_rules(board) }
 
   // The hops account for everything that happens, one square at a time.
   claim if succeeds {
@@ -267,12 +280,12 @@ pub fn play(board: Board, frogs: [Piece], move: Move) -> Turn {
   var turn = Turn { move, start: Scene { frogs, rod }, hops: [] }
   spec start = turn.start
   for beat in 0..move.cloth.beats() {
-    invariant turn.start == start and turn.is_sound(board)
+    invariant turn.move == move and turn.start == start and turn.is_sound(board)
     invariant turn.keeps_time(board, beat) and turn.gives_each_frog(board, beat)
 
     var have_hopped = List<Size>()
     while next_hop(board, turn.end(), beat, have_hopped) is some(hop) {
-      invariant turn.start == start and turn.is_sound(board)
+      invariant turn.move == move and turn.start == start and turn.is_sound(board)
       invariant turn.is_in_beat(board, beat, have_hopped)
       invariant turn.is_counted(board, beat, have_hopped)
 
