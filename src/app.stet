@@ -23,6 +23,8 @@ pub type App {
 }
 
 pub fn App.new(level_index: Size = 0) -> App {
+  claim result.level_index == level_index and result.game == Game.new(levels.all[level_index])
+
   puzzle = levels.all[level_index]
   aim = Move { cloth: puzzle.cloths[0], square: Square { column: 0, row: 0 } }
   App { level_index, game: Game.new(puzzle), aim }
@@ -46,11 +48,25 @@ pub fn App.next_cloth(edit self) {
 
 // Returns none if the move that's lined up isn't allowed.
 pub fn App.preview(self) -> Turn? {
+  claim (result is not none) == @game.allows(@aim)
+  claim if result is some(previewed) { previewed == @game.preview(@aim) }
+
   @game.preview(@aim) catch _ { none }
 }
 
 // Sets the rod down, or goes on to the next level if this one is won.
 pub fn App.confirm(edit self) {
+  spec before = old self
+
+  // The turn that was previewed is the one that's taken, and the one that's acted out.
+  claim if before.preview() is some(previewed) {
+    @game.level == before.game.level
+      and @game.turns == before.game.turns + [previewed]
+      and @playback == Playback { turn: previewed, hops_shown: 0 }
+  }
+
+  claim if before.preview() is none and not before.game.is_won() { identical(self, before) }
+
   if @game.is_won() { return @change_level(1) }
 
   // The preview is already showing why the move isn't allowed.
@@ -76,6 +92,8 @@ pub fn App.skip_playback(edit self) { @playback = none }
 
 // Lines up the first move of a shortest way to win from here.
 pub fn App.give_hint(edit self) {
+  claim @game == old @game and @records == old @records
+
   match solver.solve(@game.level, @game.frogs(), @game.rubs_left()) {
     none => @hint = :hopeless
     some(moves) => {
@@ -89,7 +107,18 @@ pub fn App.forget_hint(edit self) { @hint = none }
 
 // Takes back a move, and lines it up again so that it can be adjusted.
 pub fn App.undo(edit self) {
+  claim @game.level == old @game.level and @records == old @records
+  claim if (old @game.turns).last() is some(undone) {
+    @game.turns + [undone] == old @game.turns and @aim == undone.move
+  } else {
+    @game.turns.size == 0
+  }
+
   if @game.undo() is some(undone) { @aim = undone.move }
 }
 
-pub fn App.restart(edit self) { @game.restart() }
+pub fn App.restart(edit self) {
+  claim @game == Game.new(old @game.level) and @records == old @records
+
+  @game.restart()
+}

@@ -54,7 +54,7 @@ pub fn Game.is_won(self) -> Bool {
   @level.is_solved_by(@frogs())
 }
 
-spec fn Game.allows(self, move: Move) -> Bool {
+pub spec fn Game.allows(self, move: Move) -> Bool {
   not @is_won()
     and @turns.size < @level.rubs
     and @level.cloths.has(move.cloth)
