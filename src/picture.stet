@@ -10,10 +10,11 @@ import ./turn { Turn }
 pub const square_width = 7
 pub const square_height = 3
 
+// Each texture still shows around a frog when the corners are covered too.
 table texture(surface: Surface) -> [Str; 3] {
   :wood  => ["       ", "   ·   ", "       "]
   :foil  => ["~~~~~~~", "~~~~~~~", "~~~~~~~"]
-  :glass => ["/ / / /", " / / / ", "/ / / /"]
+  :glass => [" / / / ", "/ / / /", " / / / "]
   :tray  => ["#######", "# GND #", "#######"]
 }
 

@@ -20,7 +20,7 @@ const least_rows = 24
 const table_width = 7 * picture.square_width + 2
 const table_height = 5 * picture.square_height + 2
 
-const hop_time = 260ms
+pub const hop_time = 260ms
 
 table steering_keys(direction: Direction) -> (Key, Key) {
   :up    => (:up, :char('w'))

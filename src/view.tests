@@ -1,5 +1,5 @@
-// A Session runs the view with no terminal.
 import ./board { Square }
+import ./player { Player }
 import ./solver
 import ./turn { Move }
 
@@ -7,37 +7,6 @@ const up = "\x1b[A"
 const down = "\x1b[B"
 const right = "\x1b[C"
 const left = "\x1b[D"
-
-type Player { app: App = App.new(), session: ui.Session = ui.Session.new((80, 24)) }
-
-// Returns the text on the screen right after these keys are typed.
-fn Player.tap(edit self, keys: Str) -> Text {
-  @session.send_keys(keys)
-  @session.render((edit provider) => with ui.View = edit provider { show(edit @app) }).text()
-}
-
-fn Player.wait_for_hop(edit self) -> Text {
-  @session.advance(hop_time)
-  @tap("")
-}
-
-// Types these keys, and returns the text on the screen once the frogs have stopped hopping.
-fn Player.press(edit self, keys: Str) -> Text {
-  var screen = @tap(keys)
-  while @app.playback is not none { screen = @wait_for_hop() }
-  screen
-}
-
-// Returns the keys that line up a move.
-fn Player.keys_for(self, move: Move) -> Text {
-  cloths = @app.game.level.cloths
-  wanted = cloths.find(move.cloth) else panic("the level has the cloth")
-  held = cloths.find(@app.aim.cloth) else panic("the level has the cloth")
-  "wa".repeat(7)
-    + "d".repeat(move.square.column)
-    + "s".repeat(move.square.row)
-    + "\t".repeat((wanted - held).floor_mod(cloths.size))
-}
 
 test "the arrows and WASD move the rod" {
   var player = Player {}

@@ -1,0 +1,41 @@
+// Someone at the keyboard, for the tests of the screen. A Session runs the view with no terminal.
+import extra/term_ui as ui
+import extra/tui { Frame }
+import ./app { App }
+import ./turn { Move }
+import ./view
+
+pub data Player { app: App = App.new(), session: ui.Session = ui.Session.new((80, 24)) }
+
+pub fn Player.look(edit self) -> Frame {
+  @session.render((edit provider) => with ui.View = edit provider { view.show(edit @app) })
+}
+
+// Returns the text on the screen right after these keys are typed.
+pub fn Player.tap(edit self, keys: Str) -> Text {
+  @session.send_keys(keys)
+  @look().text()
+}
+
+pub fn Player.wait_for_hop(edit self) -> Text {
+  @session.advance(view.hop_time)
+  @tap("")
+}
+
+// Types these keys, and returns the text on the screen once the frogs have stopped hopping.
+pub fn Player.press(edit self, keys: Str) -> Text {
+  var screen = @tap(keys)
+  while @app.playback is not none { screen = @wait_for_hop() }
+  screen
+}
+
+// Returns the keys that line up a move.
+pub fn Player.keys_for(self, move: Move) -> Text {
+  cloths = @app.game.level.cloths
+  wanted = cloths.find(move.cloth) else panic("the level has the cloth")
+  held = cloths.find(@app.aim.cloth) else panic("the level has the cloth")
+  "wa".repeat(7)
+    + "d".repeat(move.square.column)
+    + "s".repeat(move.square.row)
+    + "\t".repeat((wanted - held).floor_mod(cloths.size))
+}

@@ -1,0 +1,125 @@
+// Checks that the screen tells the truth, by reading it back and comparing it with the proved
+// rules.
+import random
+import ./app { App }
+import ./board { Direction, Square }
+import ./level { Level }
+import ./levels
+import ./player { Player }
+import ./scene { Piece }
+import ./sight { Arrow, Badge, Sight, Tile }
+import ./solver
+import ./turn { Move, Turn }
+
+fn badge_on(frogs: [Piece], square: Square) -> Badge? {
+  frog = try frogs.find_where(piece => piece.square == square)
+  Badge { frog, charge: frogs[frog].charge }
+}
+
+// What a square should show with just the frogs on the table.
+fn plain_tile(puzzle: Level, frogs: [Piece], square: Square) -> Tile {
+  (pad, frog) = (puzzle.pads.find(square), badge_on(frogs, square))
+  Tile {
+    surface: puzzle.board.surface(square),
+    pad,
+    frog,
+    is_smiling: pad is not none and frog?.frog == pad,
+  }
+}
+
+// Hops that enter a square the same way share an arrow, in the color of the last.
+fn arrows_on(previewed: Turn, square: Square) -> List<Arrow> {
+  Direction.all.filter_map(direction => {
+    hop = try previewed.hops.last_where(
+      hop => hop.landing() == square and hop.direction == direction
+    )
+    Arrow { direction, frog: hop.frog }
+  })
+}
+
+// A frog has a ghost if it hops, or if it ends with another charge.
+fn ghost_on(previewed: Turn, square: Square) -> Badge? {
+  ghost = try badge_on(previewed.end().frogs, square)
+  hops = previewed.hops.any(hop => hop.frog == ghost.frog)
+  if hops or ghost.charge != previewed.start.frogs[ghost.frog].charge { ghost } else { none }
+}
+
+fn aiming_tile(app: App, previewed: Turn?, square: Square) -> Tile {
+  game = app.game
+  var tile = plain_tile(game.level, game.frogs(), square)
+  if previewed is some(shown) {
+    (tile.arrows, tile.ghost) = (arrows_on(shown, square), ghost_on(shown, square))
+  }
+
+  if square == app.aim.square and not game.is_won() and game.turns.size < game.level.rubs {
+    has_room = turn.obstacle(game.level.board, game.frogs(), square) is none
+    tile.cursor = if has_room { :white } else { :red }
+    if has_room { tile.rod = app.aim.cloth.charge }
+  }
+
+  tile
+}
+
+fn check_aiming(edit player: Player) {
+  board = player.app.game.level.board
+  seen = Sight.new(player.look(), board)
+  previewed = player.app.preview()
+  for square in board.squares() {
+    expect (square, seen.tile(square)) == (square, aiming_tile(player.app, previewed, square))
+  }
+}
+
+// This is much quicker than typing the keys, which view.tests does.
+fn line_up(edit app: App, move: Move) {
+  while app.aim.cloth != move.cloth { app.next_cloth() }
+  while app.aim.square.column < move.square.column { app.move_rod(:right) }
+  while app.aim.square.column > move.square.column { app.move_rod(:left) }
+  while app.aim.square.row < move.square.row { app.move_rod(:down) }
+  while app.aim.square.row > move.square.row { app.move_rod(:up) }
+}
+
+fn every_move(puzzle: Level) -> List<Move> {
+  puzzle.board.squares().flat_map(square => puzzle.cloths.map(cloth => Move { cloth, square }))
+}
+
+fn check_move(edit player: Player, move: Move) {
+  line_up(edit player.app, move)
+  check_aiming(edit player)
+}
+
+fn take_move(edit player: Player, move: Move) {
+  line_up(edit player.app, move)
+  _ = player.press("\r")
+}
+
+test "the screen is true of every move, at each step of a win of each level" {
+  set_time_limit(120s)
+  index = each(0..levels.all.size)
+  puzzle = levels.all[index]
+  var player = Player { app: App.new(index) }
+  for step in solver.solve(puzzle, puzzle.frogs, puzzle.rubs) else panic("it can be won") {
+    for move in every_move(puzzle) { check_move(edit player, move) }
+    take_move(edit player, step)
+  }
+
+  expect player.app.game.is_won()
+  check_aiming(edit player)
+}
+
+type LevelIndex = Size where it < levels.all.size
+
+test "the screen is true all through any game" (index: LevelIndex, seed: u64) {
+  var player = Player { app: App.new(index) }, rng = random.new(seed)
+  moves = every_move(levels.all[index])
+  for _ in 0..12 {
+    if player.app.game.is_won() or rng.below(6) == 0 { _ = player.press("u") }
+    check_move(edit player, moves[rng.below(moves.size)])
+
+    // Most moves are refused, so the one that's taken is chosen from the others.
+    allowed = moves.filter(move => (player.app.game.preview(move) catch _ { none }) is not none)
+    if rng.choice(allowed) is some(move) {
+      check_move(edit player, move)
+      take_move(edit player, move)
+    }
+  }
+}
