@@ -6,10 +6,10 @@ import ./board { Direction, Square }
 import ./level { Level }
 import ./levels
 import ./player { Player }
-import ./scene { Piece }
+import ./scene { Piece, Scene }
 import ./sight { Arrow, Badge, Sight, Tile }
 import ./solver
-import ./turn { Move, Turn }
+import ./turn { Hop, Move, Turn }
 
 fn badge_on(frogs: [Piece], square: Square) -> Badge? {
   frog = try frogs.find_where(piece => piece.square == square)
@@ -60,12 +60,75 @@ fn aiming_tile(app: App, previewed: Turn?, square: Square) -> Tile {
   tile
 }
 
+fn signed(charge: Int) -> Text {
+  if charge > 0 { "+{charge}" } else { "{charge}" }
+}
+
+const letters = ["A", "B", "C", "D"]
+
+fn hop_words(before: Scene, hop: Hop) -> Text {
+  var changes = ""
+  for at, frog in hop.after.frogs {
+    if frog.charge != before.frogs[at].charge { changes.add(" {letters[at]}{signed(frog.charge)}") }
+  }
+
+  if hop.after.rod != before.rod { changes.add(" rod{signed(hop.after.rod.charge)}") }
+  touch = match hop.touch {
+    :nothing => ""
+    :shared => if changes == "" { " pool, no change" } else { " pool" }
+    :grounded(_) => " GND"
+  }
+
+  "{letters[hop.frog]} {sight.glyph(hop.direction)}{touch}{changes}"
+}
+
+// The totals are worked out from the rub and the tray, where the screen adds up what's left.
+fn panel_words(told: Turn, hop_count: Size) -> Text {
+  grounded = told.hops.sum(hop => if hop.touch is :grounded(charge) { charge } else { 0 })
+  total = told.start.frogs.sum(frog => frog.charge) + told.move.cloth.charge - grounded
+  var words = List.filled_by(hop_count, at => hop_words(told.scene(at), told.hops[at]))
+  words.push("Total {signed(total)}")
+  words.join(" ") + if grounded == 0 { "" } else { ", grounded {signed(grounded)}" }
+}
+
+fn supplies_words(app: App) -> Text {
+  puzzle = app.game.level
+  cloths = puzzle.cloths.map(cloth => {
+    label = "{cloth.name} {signed(cloth.charge)}"
+    if cloth == app.aim.cloth { "[{label}]" } else { label }
+  })
+
+  "Rub with {cloths.join(" ")} Rubs left: {puzzle.rubs - app.game.turns.size} of {puzzle.rubs}"
+}
+
+// How the status line should begin. A move is called a win just when making it does win.
+fn status_start(app: App) -> Text {
+  (game, square) = (app.game, app.aim.square)
+  if game.is_won() { return "Home in {game.turns.size} rub" }
+  if game.turns.size == game.level.rubs { return "No rubs left" }
+  if game.frogs().any(frog => frog.square == square) { return "The rod can't be set on a frog" }
+  if game.level.board.surface(square) is :foil | :tray { return "The rod can't be set on metal" }
+  if game.frogs().any(frog => frog.square.distance(square) == 1) { return "Too close" }
+
+  var next = copy game
+  next.commit(app.aim) catch _ { return "No frog would hop" }
+  if next.is_won() { "That gets every frog home" } else { "Press Enter to rub the rod" }
+}
+
 fn check_aiming(edit player: Player) {
   board = player.app.game.level.board
   seen = Sight.new(player.look(), board)
   previewed = player.app.preview()
   for square in board.squares() {
     expect (square, seen.tile(square)) == (square, aiming_tile(player.app, previewed, square))
+  }
+
+  expect seen.supplies() == supplies_words(player.app)
+  expect seen.status().starts_with(status_start(player.app))
+  if player.app.game.is_won() {
+    expect seen.panel().ends_with("Ribbit!")
+  } else {
+    expect seen.panel() == (previewed.map(told => panel_words(told, told.hops.size)) else "")
   }
 }
 

@@ -81,7 +81,7 @@ fn surface_in(rows: [List<Cell>]) -> Surface {
     else :wood
 }
 
-table glyph(direction: Direction) -> Char {
+pub table glyph(direction: Direction) -> Char {
   :up    => '↑'
   :down  => '↓'
   :left  => '←'
@@ -114,3 +114,18 @@ pub fn Sight.tile(self, square: Square) -> Tile {
     has_sparks: text_of(corners) == "****",
   }
 }
+
+fn Sight.words_in(self, row: Int, first_column: Int, end_column: Int) -> Text {
+  cells = @cells[row]
+  text = text_of(cells[min(first_column, cells.size)..min(end_column, cells.size)])
+  text.words().list().join(" ")
+}
+
+// The panel beside the table, as one line, since a long hop is wrapped.
+pub fn Sight.panel(self) -> Text {
+  List.filled_by(15, at => @words_in(4 + at, 52, 79)).filter(line => line != "").join(" ")
+}
+
+pub fn Sight.supplies(self) -> Text { @words_in(20, 0, 80) }
+
+pub fn Sight.status(self) -> Text { @words_in(21, 0, 80) }
