@@ -150,9 +150,36 @@ fn check_move(edit player: Player, move: Move) {
   check_aiming(edit player)
 }
 
+fn playback_tile(puzzle: Level, taken: Turn, hop_count: Size, square: Square) -> Tile {
+  now = taken.scene(hop_count)
+  var tile = plain_tile(puzzle, now.frogs, square)
+  if square == now.rod.square { tile.rod = now.rod.charge }
+  if taken.hops[..hop_count].last() is some(hop) and hop.touch != :nothing {
+    tile.has_sparks = now.pool(puzzle.board, hop.landing()).has(square)
+  }
+
+  tile
+}
+
+// Makes a move that's allowed, and watches each hop of it.
 fn take_move(edit player: Player, move: Move) {
   line_up(edit player.app, move)
-  _ = player.press("\r")
+  puzzle = player.app.game.level
+  previewed = player.app.game.preview(move)
+  _ = player.tap("\r")
+  for hop_count in 0..=previewed.hops.size {
+    seen = Sight.new(player.look(), puzzle.board)
+    for square in puzzle.board.squares() {
+      expect (square, seen.tile(square))
+        == (square, playback_tile(puzzle, previewed, hop_count, square))
+    }
+
+    expect seen.panel() == panel_words(previewed, hop_count)
+    expect seen.status().starts_with("Hop, hop")
+    _ = player.wait_for_hop()
+  }
+
+  check_aiming(edit player)
 }
 
 test "the screen is true of every move, at each step of a win of each level" {
@@ -166,7 +193,6 @@ test "the screen is true of every move, at each step of a win of each level" {
   }
 
   expect player.app.game.is_won()
-  check_aiming(edit player)
 }
 
 type LevelIndex = Size where it < levels.all.size
@@ -185,4 +211,34 @@ test "the screen is true all through any game" (index: LevelIndex, seed: u64) {
       take_move(edit player, move)
     }
   }
+}
+
+test "the rod's row and column are lit up, if it can be set there" {
+  index = each(0..levels.all.size)
+  puzzle = levels.all[index]
+  var player = Player { app: App.new(index) }
+  line_up(edit player.app, Move { ..player.app.aim, square: puzzle.frogs[0].square })
+  unlit = Sight.new(player.look(), puzzle.board)
+  for rod in puzzle.board.squares() {
+    line_up(edit player.app, Move { ..player.app.aim, square: rod })
+    seen = Sight.new(player.look(), puzzle.board)
+    has_room = turn.obstacle(puzzle.board, puzzle.frogs, rod) is none
+    expect puzzle.board.squares().filter(square => seen.shade(square) != unlit.shade(square))
+      == puzzle.board.squares().filter(square => {
+        has_room and (square.row == rod.row or square.column == rod.column)
+      })
+  }
+}
+
+test "the header marks the level that's open, and each star is over the level that earned it" {
+  index = each(0..levels.all.size)
+  puzzle = levels.all[index]
+  var player = Player { app: App.new(index) }
+  for _ in 0..puzzle.par { _ = player.press("h\r") }
+  _ = player.press("n")
+  marks = Sight.new(player.look(), puzzle.board).level_marks()
+  expect marks.map(mark => mark.char)
+    == List.filled_by(levels.all.size, at => if at == index { '★' } else { '·' })
+  expect marks.map(mark => mark.style.reverse)
+    == List.filled_by(levels.all.size, at => at == (index + 1) % levels.all.size)
 }

@@ -38,7 +38,7 @@ pub fn Sight.new(frame: Frame, board: Board) -> Sight {
 
 // The three rows of a square. The table is centered in 49 by 15 cells, below four rows and right of
 // one column.
-pub fn Sight.cells_of(self, square: Square) -> List<List<Cell>> {
+fn Sight.cells_of(self, square: Square) -> List<List<Cell>> {
   left = 1 + (49 - 7 * @board.columns) / 2 + 7 * square.column
   top = 4 + (15 - 3 * @board.rows) / 2 + 3 * square.row
   @cells[top..top + 3].map(row => copy row[left..left + 7])
@@ -114,6 +114,11 @@ pub fn Sight.tile(self, square: Square) -> Tile {
     has_sparks: text_of(corners) == "****",
   }
 }
+
+pub fn Sight.shade(self, square: Square) -> Color { @cells_of(square)[0][0].style.background }
+
+// The marks to the right of the game's name.
+pub fn Sight.level_marks(self) -> List<Cell> { @cells[0][30..].filter(cell => cell.char != ' ') }
 
 fn Sight.words_in(self, row: Int, first_column: Int, end_column: Int) -> Text {
   cells = @cells[row]
