@@ -261,7 +261,7 @@ test "no run of keys breaks the game" (choices: List<u8>) {
   }
 }
 
-test "the list of hops fits its panel, for every move in every position that can be reached" {
+test "the hops fit their panel and the charges their badges, for every move that can be reached" {
   set_time_limit(120s)
   puzzle = levels.all[each(0..levels.all.size)]
   var seen = Set<List<Piece>>(), positions: List<List<Piece>> = [puzzle.frogs]
@@ -273,6 +273,10 @@ test "the list of hops fits its panel, for every move in every position that can
           lines = hop_list.lines(played) + [hop_list.totals(played)]
           rows = lines.sum(line => tui.wrap(line, least_columns - table_width - 2).size)
           expect rows <= table_height - 2
+          expect played.hops.all(hop => {
+            (hop.after.frogs + [hop.after.rod]).all(piece => piece.charge.abs() <= 9)
+          })
+
           if not seen.has(played.end().frogs) {
             seen.add(played.end().frogs)
             positions.push(played.end().frogs)
