@@ -230,6 +230,18 @@ test "the rod's row and column are lit up, if it can be set there" {
   }
 }
 
+test "different surfaces never have the same shade" {
+  index = each(0..levels.all.size)
+  board = levels.all[index].board
+  var player = Player { app: App.new(index) }
+  seen = Sight.new(player.look(), board)
+  for a in board.squares() {
+    expect board.squares().all(b => {
+      board.surface(a) == board.surface(b) or seen.shade(a) != seen.shade(b)
+    })
+  }
+}
+
 test "the header marks the level that's open, and each star is over the level that earned it" {
   index = each(0..levels.all.size)
   puzzle = levels.all[index]

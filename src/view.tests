@@ -14,6 +14,16 @@ test "the arrows and WASD move the rod" {
   expect player.app.aim.square == Square { column: 1, row: 1 }
 }
 
+test "c, Space and Backspace do what Tab, Enter and u do" {
+  (key, twin) = each(("\t", "c"), ("\r", " "), ("u", "\x7f"))
+  var player = Player { app: App.new(9) }, other = Player { app: App.new(9) }
+  _ = player.press("h\rh")
+  _ = other.press("h\rh")
+  before_key = (player.app.aim, player.app.game.turns.size)
+  expect player.press(key) == other.press(twin)
+  expect (player.app.aim, player.app.game.turns.size) != before_key
+}
+
 test "the rod stops at the edge of the table" {
   var player = Player {}
   _ = player.press("d".repeat(20) + "w".repeat(20))
