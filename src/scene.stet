@@ -89,7 +89,6 @@ pub fn Scene.pool(self, board: Board, start: Square) -> List<Square> {
 
   var pool: List<Square> = [start], explored = 0
   while explored < pool.size {
-    invariant 0 <= explored <= pool.size and pool.size > 0 and pool[0] == start
     invariant every at in 1..pool.size { @joins(board, pool[..at], pool[at]) }
     invariant every done in pool[..explored] {
       every direction: Direction {
@@ -104,12 +103,6 @@ pub fn Scene.pool(self, board: Board, start: Square) -> List<Square> {
     }
 
     explored += 1
-  }
-
-  prove every square in pool {
-    every other: Square {
-      if @are_touching(board, square, other) { pool.has(other) }
-    }
   }
 
   proof pool_is_exact(self, board, start, pool)
@@ -149,7 +142,6 @@ fn Scene.fill(edit self, pool: [Square], charge: Int) {
 
   spec before = @frogs
   for at in 0..@frogs.size {
-    invariant @frogs.size == before.size
     invariant every later in at..before.size { @frogs[later] == before[later] }
     invariant @frogs.sum(frog => frog.charge)
       == before.sum(frog => frog.charge)

@@ -131,7 +131,6 @@ fn hop_by(board: Board, before: Scene, beat: Size, frog: Size) -> Hop? {
 
   var after = before
   after.frogs[frog].square = landing
-  prove after == landed(before, frog, landing)
   touch = after.settle(board, frog)
   Hop { beat, frog, direction, touch, after }
 }
@@ -286,6 +285,8 @@ pub fn play(board: Board, frogs: [Piece], move: Move) -> Turn {
     var have_hopped = List<Size>()
     while next_hop(board, turn.end(), beat, have_hopped) is some(hop) {
       invariant turn.move == move and turn.start == start and turn.is_sound(board)
+
+      // Earlier beats are finished, and `have_hopped` lists the frogs that have hopped in this one.
       invariant turn.is_in_beat(board, beat, have_hopped)
       invariant turn.is_counted(board, beat, have_hopped)
 

@@ -15,25 +15,6 @@ spec fn Turn.follows(self, before: Turn, hop: Hop) -> Bool {
   @start == before.start and @hops == before.hops + [hop]
 }
 
-proof fn past_is_kept(before: Turn, hop: Hop, after: Turn) {
-  require after.follows(before, hop)
-  claim every at in 0..=before.hops.size { after.scene(at) == before.scene(at) }
-  claim every at in 0..=before.hops.size {
-    every beat: Int {
-      every frog: Int {
-        has_hopped(after.hops, at, beat, frog) == has_hopped(before.hops, at, beat, frog)
-      }
-    }
-  }
-}
-
-proof fn beat_stays_finished(board: Board, before: Turn, hop: Hop, after: Turn, beat: Size) {
-  require after.follows(before, hop), beat < hop.beat, before.finishes_beat(board, beat)
-  claim after.finishes_beat(board, beat)
-
-  past_is_kept(before, hop, after)
-}
-
 proof fn hop_keeps_time(
   board: Board,
   before: Turn,
@@ -50,10 +31,7 @@ proof fn hop_keeps_time(
 
   claim after.is_in_beat(board, hop.beat, have_hopped)
 
-  prove after.takes_turns(board) by { past_is_kept(before, hop, after) }
-  prove every beat in 0..hop.beat { after.finishes_beat(board, beat) } by {
-    beat_stays_finished(board, before, hop, after, beat)
-  }
+  prove after.takes_turns(board)
 }
 
 proof fn beat_ends(board: Board, played: Turn, beat: Size, have_hopped: [Size]) {
@@ -63,8 +41,6 @@ proof fn beat_ends(board: Board, played: Turn, beat: Size, have_hopped: [Size]) 
   }
 
   claim played.keeps_time(board, beat + 1)
-
-  prove played.finishes_beat(board, beat)
 }
 
 // Says what `gives_each_frog` does, partway through a beat.
@@ -86,6 +62,4 @@ proof fn hop_is_counted(
   require after.follows(before, hop), before.is_counted(board, hop.beat, had_hopped)
   require have_hopped == had_hopped + [hop.frog], not had_hopped.has(hop.frog)
   claim after.is_counted(board, hop.beat, have_hopped)
-
-  past_is_kept(before, hop, after)
 }
