@@ -30,15 +30,25 @@ To win the first level, press Down once, Right four times, and Enter.
 
 ## What's proved
 These hold on any table, for any turn that runs to its end.
-- In a turn, the total charge on the frogs and the rod changes only by the rub and by grounding.
-- The step that shares charge gives everything in the pool an equal share, gives the remainder to the frog that landed, and leaves the rest alone. It drains the pool just when that reaches the tray. Which neighboring squares conduct, adding up and counting a pool, and taking that step after each hop are only tested.
-- Every hop is one square along the rod's line: away for a like charge, and closer otherwise. How many hops there are, and their order, is only tested.
-- No frog is lost, falls off the table, or lands on another frog or the rod.
-- The turn that's committed is the turn that was previewed, and a refused move costs nothing. Drawing that turn is only tested.
-- You never get more rubs than the level allows, and a level is won just when every frog is on its own pad.
+- **Charge.** In a turn, the total on the frogs and the rod changes only by the rub and by grounding. Over a whole game, the frogs hold what they began with and what the rubs gave, less what the tray took and what was left on the rod.
+- **Sharing.** After every hop, everything that a chain of touches joins to the frog that landed gets an equal share, that frog gets the remainder, and nothing else changes. The tray takes it all just when the chain reaches it. Touching means side by side, and either metal to metal, or piece to piece with neither on glass.
+- **Direction.** Every hop is one square along the rod's line: away for a like charge, and closer otherwise.
+- **Number and order.** A turn has a beat for each unit of the rub. In a beat each frog hops at most once, the earliest letter that can hop goes first, and the beat lasts until no frog that's still waiting can hop. So no frog hops more often than the rub has units, and one hops less only if at some point it was blocked or not driven.
+- **Safety.** No frog is lost, falls off the table, or lands on another frog or the rod.
+- **Moves.** A move is accepted just when the level isn't won, a rub is left, the level has the cloth, the rod has room and some frog would hop. The turn that's committed, and handed over to be acted out, is the turn that was previewed. A refused move costs nothing.
+- **History.** Each turn of a game starts where the one before it ended. Undo takes back just the last turn and returns its rub, restart brings back the level's frogs and all of its rubs, and asking for a hint leaves the game as it was.
+- **Winning.** You never get more rubs than the level allows, and a level is won just when every frog is on its own pad.
+
+The proofs stop before the screen, the keyboard and the solver. They take as given which surface is on each square, and each cloth's charge. They don't show that the program never panics or always finishes.
+
+## What's checked as it runs
+A level has a pad for each frog and at least one cloth, and its frogs start on separate squares of a rectangular table. A level that breaks this, like an index out of range or an overflow, is a panic and not a wrong answer.
 
 ## What's only tested
-- Whole turns match a separate, slow model, hop by hop, on random tables.
-- Every level can be won in its par and no sooner, by a solver that's compared with trying every move on a small table.
-- The list of hops fits an 80 by 24 screen, for every move in every position that can be reached.
-- The keys, the drawing, undo, hints and stars, including a win of the whole game from the keyboard.
+- Whole turns match a separate, slow model, hop by hop, on random tables. That also tests how a map is read.
+- Every level can be won in its par and no sooner, and the solver behind the hints is right in every position that can be reached. Both are compared with trying every move.
+- The screen is read back and compared with the rules: each square's surface, pad, frog, ghost, arrows, rod, cursor and sparks, and the list of hops, the totals, the cloths, the rubs left and how the status line begins. That covers every move at each step of one win of each level, every frame of that win, and random games.
+- The list of hops fits an 80 by 24 screen, and every charge fits its badge, for every move in every position that can be reached.
+- The keys, the lit row and column, and the stars, including a win of the whole game from the keyboard.
+
+Nothing checks that the levels' tips and the page of rules describe the rules correctly.
