@@ -29,6 +29,7 @@ SPEC.md is a short brief, so these were decided here.
 - Hops that enter a square from the same side share one arrow, in the color of the last. The list still has a line for each.
 - A frog has a ghost only if it hops or ends the turn with another charge.
 - A pad hides the surface under it, so pads are only put on wood.
+- On a terminal with only 16 colors the table is plain black, so the rod's row and column aren't lit.
 - Undo and hints are free and unlimited, and neither costs the star.
 - Changing level restarts it. Stars and ticks last until the program ends.
 - Any key skips the hopping. Enter and Space do only that, and other keys also do their usual job.

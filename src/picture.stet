@@ -1,4 +1,5 @@
 // Draws the tabletop. Everything has its own shape, so that it can be told apart without color.
+import colors { ColorSupport }
 import extra/tui { Color, Frame, Run, Style }
 import ./board { Board, Direction, Square, Surface }
 import ./ink { words }
@@ -22,7 +23,7 @@ table grain_color(surface: Surface) -> Color {
   :wood  => :numbered(137)
   :foil  => :numbered(248)
   :glass => :numbered(73)
-  :tray  => :numbered(61)
+  :tray  => :numbered(105)
 }
 
 table base_color(surface: Surface) -> (u8, u8, u8) {
@@ -33,12 +34,17 @@ table base_color(surface: Surface) -> (u8, u8, u8) {
 }
 
 // The row and the column of `line_of_force` are lit up.
-pub type Picture { pub readonly frame: Frame, board: Board, line_of_force: Square? }
+pub type Picture {
+  pub readonly frame: Frame,
+  board: Board,
+  line_of_force: Square?,
+  palette: ColorSupport,
+}
 
 // Starts a picture with the bare table and the pads.
-pub fn Picture.new(level: Level, line_of_force: Square?) -> Picture {
+pub fn Picture.new(level: Level, line_of_force: Square?, palette: ColorSupport) -> Picture {
   size = (level.board.columns * square_width, level.board.rows * square_height)
-  var picture = Picture { frame: Frame.new(size), board: level.board, line_of_force }
+  var picture = Picture { frame: Frame.new(size), board: level.board, line_of_force, palette }
   for square in level.board.squares() {
     surface = level.board.surface(square)
     for row, line in texture(surface) {
@@ -51,6 +57,9 @@ pub fn Picture.new(level: Level, line_of_force: Square?) -> Picture {
 }
 
 fn Picture.background(self, square: Square) -> Color {
+  // Sixteen colors have no dark shades. The nearest would be as bright as what's drawn on them.
+  if @palette == :ansi16 { return :black }
+
   (red, green, blue) = base_color(@board.surface(square))
   checker: u8 = if (square.column + square.row) % 2 == 0 { 6 } else { 0 }
   is_lit = @line_of_force is some(rod) and (rod.row == square.row or rod.column == square.column)
@@ -117,7 +126,8 @@ pub fn Picture.draw_sparks(edit self, pool: [Square]) {
   }
 }
 
-pub fn Picture.draw_cursor(edit self, square: Square, style: Style) {
+pub fn Picture.draw_cursor(edit self, square: Square, has_room: Bool) {
+  style = Style { color: if has_room { :white } else { ink.red }, bold: true }
   (right, bottom) = (square_width - 1, square_height - 1)
   @put(square, (0, 0), [words("┏", style)])
   @put(square, (right, 0), [words("┓", style)])

@@ -8,7 +8,9 @@ import ./view
 pub data Player { app: App = App.new(), session: ui.Session = ui.Session.new((80, 24)) }
 
 pub fn Player.look(edit self) -> Frame {
-  @session.render((edit provider) => with ui.View = edit provider { view.show(edit @app) })
+  @session.render((edit provider) => with ui.View = edit provider {
+    view.show(edit @app, :true_color)
+  })
 }
 
 // Returns the text on the screen right after these keys are typed.

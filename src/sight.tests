@@ -106,7 +106,7 @@ pub fn Sight.tile(self, square: Square) -> Tile {
     rod: if has_rod { charge_in(rows[1][2..4]) } else { none },
     cursor: if text_of(corners) != "┏┓┗┛" {
       none
-    } else if corners[0].style.color == :red {
+    } else if corners[0].style.color == ink.red {
       :red
     } else {
       :white

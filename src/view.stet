@@ -1,4 +1,5 @@
 // What the screen shows, and what each key does.
+import colors { ColorSupport }
 import extra/term_ui as ui
 import extra/tui { Key, Run, Style }
 import ./app { App, Hint, Playback }
@@ -41,14 +42,14 @@ table explain(refusal: Refusal) -> Str {
 }
 
 // This runs again after every key or timer, so it changes the state only inside a handler.
-pub fn show(edit app: App) {
+pub fn show(edit app: App, palette: ColorSupport) {
   ui.with_size((columns, rows) => {
     if columns < least_columns or rows < least_rows {
       too_small()
     } else if app.is_showing_rules {
       rules_screen(edit app)
     } else {
-      play_screen(edit app)
+      play_screen(edit app, palette)
     }
   })
 }
@@ -69,13 +70,13 @@ fn rules_screen(edit app: App) {
   ui.panel("How to play", width: :fixed(least_columns), padding: (1, 0), () => rules_page.show())
 }
 
-fn play_screen(edit app: App) {
+fn play_screen(edit app: App, palette: ColorSupport) {
   if app.playback is not none { run_playback(edit app) }
   handle_keys(edit app)
   header(app)
   ui.column(height: :fixed(2), () => ui.text(app.game.level.tip))
   ui.row(height: :fixed(table_height), () => {
-    tabletop(app)
+    tabletop(app, palette)
     side_panel(app)
   })
 
@@ -142,12 +143,12 @@ fn header(app: App) {
   })
 }
 
-fn tabletop(app: App) {
+fn tabletop(app: App, palette: ColorSupport) {
   title = "Level {app.level_index + 1}: {app.game.level.title}"
   drawn = if app.playback is some(shown) {
-    playback_picture(app.game.level, shown)
+    playback_picture(app.game.level, shown, palette)
   } else {
-    aiming_picture(app)
+    aiming_picture(app, palette)
   }
 
   ui.panel(title, width: :fixed(table_width), () => ui.canvas((edit frame) => {
@@ -157,27 +158,25 @@ fn tabletop(app: App) {
   }))
 }
 
-fn aiming_picture(app: App) -> Picture {
+fn aiming_picture(app: App, palette: ColorSupport) -> Picture {
   (puzzle, frogs, square) = (app.game.level, app.game.frogs(), app.aim.square)
   is_over = app.game.is_won() or app.game.rubs_left() == 0
   can_set = not is_over and turn.obstacle(puzzle.board, frogs, square) is none
-  var drawn = Picture.new(puzzle, if can_set { square } else { none })
+  var drawn = Picture.new(puzzle, if can_set { square } else { none }, palette)
   drawn.draw_frogs(frogs, puzzle.pads)
   if app.preview() is some(previewed) { drawn.draw_preview(previewed) }
   if can_set {
     drawn.draw_rod(Piece { square, charge: app.aim.cloth.charge })
   }
 
-  if not is_over {
-    drawn.draw_cursor(square, Style { color: if can_set { :white } else { :red }, bold: true })
-  }
+  if not is_over { drawn.draw_cursor(square, has_room: can_set) }
 
   drawn
 }
 
-fn playback_picture(puzzle: Level, shown: Playback) -> Picture {
+fn playback_picture(puzzle: Level, shown: Playback, palette: ColorSupport) -> Picture {
   now = shown.turn.scene(shown.hops_shown)
-  var drawn = Picture.new(puzzle, if now.rod.charge != 0 { now.rod.square } else { none })
+  var drawn = Picture.new(puzzle, if now.rod.charge != 0 { now.rod.square } else { none }, palette)
   drawn.draw_frogs(now.frogs, puzzle.pads)
   drawn.draw_rod(now.rod)
   if shown.turn.hops[..shown.hops_shown].last() is some(hop) and hop.touch != :nothing {

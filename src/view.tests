@@ -143,7 +143,7 @@ test "in any game, the preview lists every hop and the frogs end up as its ghost
 }
 
 test "every cell of the table has a background" {
-  drawn = Picture.new(levels.all[0], none).frame
+  drawn = Picture.new(levels.all[0], none, :true_color).frame
   for row in drawn.runs() {
     expect tui.row_width(row.filter(run => run.style.background != :usual)) == drawn.columns
   }
