@@ -95,6 +95,15 @@ test "the preview shows a bounce hop by hop, before anything is spent" {
   expect screen.contains("Rubs left: 2 of 2")
 }
 
+test "a frog that follows another into a square has an arrow of its own" {
+  var player = Player { app: App.new(4) }
+  _ = player.press("dddss\r")
+  screen = player.press("aaaw\t")
+  listed = panel_lines(screen).count(line => line.contains("→"))
+  expect listed == 4
+  expect screen.count("→") - listed == 4
+}
+
 test "the preview says what the tray takes" {
   var player = Player { app: App.new(6) }
   expect panel_lines(player.press("s")) == ["A → GND A0", "A ←", "Total +2, grounded +2"]
