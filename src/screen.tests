@@ -3,6 +3,7 @@
 import random
 import ./app { App }
 import ./board { Direction, Square }
+import ./game { Game }
 import ./level { Level }
 import ./levels
 import ./player { Player }
@@ -27,14 +28,12 @@ fn plain_tile(puzzle: Level, frogs: [Piece], square: Square) -> Tile {
   }
 }
 
-// Hops that enter a square the same way share an arrow, in the color of the last.
+// Every hop has an arrow of its own, in the square where it lands and in its frog's color.
 fn arrows_on(previewed: Turn, square: Square) -> List<Arrow> {
-  Direction.all.filter_map(direction => {
-    hop = try previewed.hops.last_where(
-      hop => hop.landing() == square and hop.direction == direction
-    )
-    Arrow { direction, frog: hop.frog }
-  })
+  previewed.hops
+    .filter(hop => hop.landing() == square)
+    .map(hop => Arrow { direction: hop.direction, frog: hop.frog })
+    .sorted_by(sight.arrow_order)
 }
 
 // A frog has a ghost if it hops, or if it ends with another charge.
@@ -193,6 +192,49 @@ test "the screen is true of every move, at each step of a win of each level" {
   }
 
   expect player.app.game.is_won()
+}
+
+// For each way that hops can enter one square, such as twice from the left and once from the right,
+// finds the first moves of the level that end with a turn that does so.
+fn ways_into_a_square(puzzle: Level) -> Map<List<Direction>, List<Move>> {
+  var ways = Map<List<Direction>, List<Move>>(), seen = Set<List<Piece>>()
+  var games: List<Game> = [Game.new(puzzle)]
+  moves = every_move(puzzle)
+  while not games.is_empty() {
+    for game in replace(edit games, []) {
+      for move in moves {
+        played = game.preview(move) catch _ { continue }
+        for hop in played.hops {
+          way = played.hops
+            .filter(other => other.landing() == hop.landing())
+            .map(entry => entry.direction)
+          if not ways.has(way) { ways[way] = game.turns.map(taken => taken.move) + [move] }
+        }
+
+        if game.rubs_left() > 1 and not seen.has(played.end().frogs) {
+          seen.add(played.end().frogs)
+          var next = copy game
+          next.commit(move)
+          games.push(next)
+        }
+      }
+    }
+  }
+
+  ways
+}
+
+// A win or a random game seldom crowds a square, so this looks for the moves that do.
+test "the screen is true for every mix of hops that can enter one square" {
+  set_time_limit(120s)
+  index = each(0..levels.all.size)
+  for _, moves in ways_into_a_square(levels.all[index]) {
+    var player = Player { app: App.new(index) }
+    for move in moves {
+      check_move(edit player, move)
+      _ = player.press("\r")
+    }
+  }
 }
 
 type LevelIndex = Size where it < levels.all.size

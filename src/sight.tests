@@ -9,6 +9,9 @@ pub data Badge { frog: Size, charge: Int }
 // `frog` is the one whose color it has.
 pub data Arrow { direction: Direction, frog: Size }
 
+// A square's arrows are listed in this order, wherever they are in it.
+pub fn arrow_order(arrow: Arrow) -> (Int, Int) { (Int(arrow.direction), arrow.frog) }
+
 pub type Cursor = white | red
 
 // All that one square shows.
@@ -88,6 +91,11 @@ pub table glyph(direction: Direction) -> Char {
   :right => '→'
 }
 
+fn arrow_in(cell: Cell) -> Arrow? {
+  direction = try Direction.all.first_where(direction => glyph(direction) == cell.char)
+  Arrow { direction, frog: frog_colored(cell.style.color) }
+}
+
 pub fn Sight.tile(self, square: Square) -> Tile {
   rows = @cells_of(square)
   cells = rows[0] + rows[1] + rows[2]
@@ -99,10 +107,7 @@ pub fn Sight.tile(self, square: Square) -> Tile {
     frog: badge_in(rows, '(', ')'),
     is_smiling: text_of(rows[0]).contains("^‿^"),
     ghost: badge_in(rows, '[', ']'),
-    arrows: Direction.all.filter_map(direction => {
-      cell = try cells.first_where(cell => cell.char == glyph(direction))
-      Arrow { direction, frog: frog_colored(cell.style.color) }
-    }),
+    arrows: cells.filter_map(arrow_in).sorted_by(arrow_order),
     rod: if has_rod { charge_in(rows[1][2..4]) } else { none },
     cursor: if text_of(corners) != "┏┓┗┛" {
       none
