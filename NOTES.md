@@ -26,7 +26,6 @@ SPEC.md is a short brief, so these were decided here.
 - Shares round toward zero, so -3 between two frogs is -1 each, and another -1 for the one that landed.
 - Only where the frogs are at the end of a turn counts toward a win, and their charges don't.
 - A move that's not allowed, or that would make no frog hop, is refused and costs no rub.
-- Hops that enter a square from the same side share one arrow, in the color of the last. The list still has a line for each.
 - A frog has a ghost only if it hops or ends the turn with another charge.
 - A pad hides the surface under it, so pads are only put on wood.
 - On a terminal with only 16 colors the table is plain black, so the rod's row and column aren't lit.

@@ -47,7 +47,7 @@ A level has a pad for each frog and at least one cloth, and its frogs start on s
 ## What's only tested
 - Whole turns match a separate, slow model, hop by hop, on random tables. That also tests how a map is read.
 - Every level can be won in its par and no sooner, and the solver behind the hints is right in every position that can be reached. Both are compared with trying every move.
-- The screen is read back and compared with the rules: each square's surface, pad, frog, ghost, arrows, rod, cursor and sparks, and the list of hops, the totals, the cloths, the rubs left and how the status line begins. That covers every move at each step of one win of each level, every frame of that win, and random games.
+- The screen is read back and compared with the rules: each square's surface, pad, frog, ghost, arrows, rod, cursor and sparks, and the list of hops, the totals, the cloths, the rubs left and how the status line begins. That covers every move at each step of one win of each level, every frame of that win, random games, and each mix of hops that can enter one square.
 - The list of hops fits an 80 by 24 screen, and every charge fits its badge, for every move in every position that can be reached.
 - Text stands out from its background with 16, 256 or full colors, on a light or a dark terminal, for every move at each step of one win of each level. Messages in the terminal's own green and yellow are left to its theme.
 - The keys, the lit row and column, and the stars, including a win of the whole game from the keyboard.

@@ -135,21 +135,26 @@ pub fn Picture.draw_cursor(edit self, square: Square, has_room: Bool) {
   @put(square, (right, bottom), [words("┛", style)])
 }
 
-// Where the arrow goes in the square that a frog hops into. Opposite hops don't overlap, so a
-// bounce shows both.
-table arrow_offset(direction: Direction) -> (Int, Int) {
-  :up    => (6, 2)
-  :down  => (6, 0)
-  :left  => (6, 1)
-  :right => (0, 1)
+// Where the arrows go in the square that frogs hop into. A square is entered at most once in each
+// beat, so three places are enough. It's in the rod's row or its column but not both, so only
+// opposite hops can meet there, and they use opposite sides.
+table arrow_places(direction: Direction) -> [(Int, Int); 3] {
+  :up    => [(6, 2), (6, 1), (6, 0)]
+  :down  => [(0, 0), (0, 1), (0, 2)]
+  :left  => [(6, 1), (6, 0), (6, 2)]
+  :right => [(0, 1), (0, 0), (0, 2)]
 }
 
 // Draws an arrow for every hop, and a ghost where each frog will end up, with the charge it will
 // have.
 pub fn Picture.draw_preview(edit self, previewed: Turn) {
-  for hop in previewed.hops {
+  for at, hop in previewed.hops {
     style = ink.frog_style(hop.frog)
-    @put(hop.landing(), arrow_offset(hop.direction), [words(hop.direction.arrow, style)])
+    taken = previewed.hops[..at].count(earlier => {
+      earlier.landing() == hop.landing() and earlier.direction == hop.direction
+    })
+
+    @put(hop.landing(), arrow_places(hop.direction)[taken], [words(hop.direction.arrow, style)])
     if not previewed.start.is_occupied(hop.landing()) {
       @put(hop.landing(), (2, 1), [words(" • ", style)])
     }
