@@ -257,6 +257,16 @@ test "? shows all of the rules, and the key that closes them does nothing else" 
   expect player.press(each("\r", "q", "?", "a")) == before and not player.session.has_quit()
 }
 
+test "the page of rules says that the hopping stops when the rod is empty" {
+  var player = Player { app: App.new(1) }
+
+  // Wool has two units, but the first hop empties the rod.
+  expect panel_lines(player.press("s")) == ["A ← pool A-1 rod0", "Total -1"]
+
+  rules = player.press("?").replace("│", "").words().list().join(" ")
+  expect rules.contains("a rod with no charge left moves nothing")
+}
+
 test "in a window that's too small the game waits, and q still quits" {
   var player = Player {}
   before = player.press("sdddd")
