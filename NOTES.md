@@ -20,7 +20,7 @@ SPEC.md is a short brief, so these were decided here.
 
 ## Other rules
 - A turn has a beat for each unit of the rub, even if the rod gives some away. In each beat every frog hops at most once, and the earliest letter that can hop goes first. So a blocked frog still hops if its way clears in that beat.
-- Each hop goes by the charges at that moment, and a rod with no charge left moves nothing.
+- Each hop goes by the charges at that moment.
 - Frogs don't shield each other from the rod, and don't push or pull each other.
 - Things touch only side by side, never diagonally. A frog beside foil or the tray doesn't touch it.
 - Shares round toward zero, so -3 between two frogs is -1 each, and another -1 for the one that landed.

@@ -8,7 +8,7 @@ It needs a UTF-8 terminal of at least 80 by 24, and can be played without color.
 
 ## How to play
 - A rub gives the rod the cloth's charge, from -3 to +3. Set it anywhere but on metal, or on or beside a frog.
-- Frogs in its row or column hop once for each unit. Like charges hop away, and opposite or uncharged frogs hop closer.
+- Frogs in its row or column hop once for each unit. Like charges hop away, and opposite or uncharged frogs hop closer. The edge, the rod and other frogs block a hop, and a rod with no charge left moves nothing.
 - A frog that lands beside another frog or the rod pools its charge with them. They share it evenly, and any remainder stays with the frog that landed.
 - Foil (`~~~`) pools the frogs on one strip. Glass (`/ /`) insulates whatever is on it. The tray (`###`) grounds everything that's joined to it.
 
@@ -52,4 +52,4 @@ A level has a pad for each frog and at least one cloth, and its frogs start on s
 - Text stands out from its background with 16, 256 or full colors, on a light or a dark terminal, for every move at each step of one win of each level. Messages in the terminal's own green and yellow are left to its theme.
 - The keys, the lit row and column, and the stars, including a win of the whole game from the keyboard.
 
-Nothing checks that the levels' tips and the page of rules describe the rules correctly.
+Only a reader can check that the levels' tips and the page of rules describe the rules correctly.

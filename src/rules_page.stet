@@ -11,7 +11,8 @@ const rules: [(Str, Str); 8] = [
   (
     "Hops",
     "Frogs in the rod's row or column take turns to hop, once each for every unit it was given. "
-      + "Like charges hop away. Opposite or uncharged frogs hop closer.",
+      + "Like charges hop away. Opposite or uncharged frogs hop closer. "
+      + "The edge, the rod and other frogs block a hop, and a rod with no charge left moves nothing.",
   ),
   (
     "Touch",
