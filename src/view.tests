@@ -206,6 +206,25 @@ test "a hint says when the level can't be won without an undo" {
   expect not player.press("u").contains("no way home")
 }
 
+test "after any first move, a hint counts on just the rubs that are left" {
+  index = each(0..levels.all.size)
+  puzzle = levels.all[index]
+  var player = Player { app: App.new(index) }
+  for square in puzzle.board.squares() {
+    for cloth in puzzle.cloths {
+      played = player.app.game.preview(Move { cloth, square }) catch _ { continue }
+      said = match solver.solve(puzzle, played.end().frogs, puzzle.rubs - 1)?.size {
+        none => "no way home"
+        some(0) => "Home in 1 rub"
+        some(rubs) => "You're {rubs} rub"
+      }
+
+      expect player.press(player.keys_for(played.move) + "\rh").contains(said)
+      _ = player.press("u")
+    }
+  }
+}
+
 // Returns a move after which the shortest win is as long as it was before, if there is one.
 fn Player.wasted_move(self) -> Move? {
   puzzle = @app.game.level
