@@ -39,7 +39,7 @@ These hold on any table, for any turn that runs to its end.
 - **History.** Each turn of a game starts where the one before it ended. Undo takes back just the last turn and returns its rub, restart brings back the level's frogs and all of its rubs, and asking for a hint leaves the game as it was.
 - **Winning.** You never get more rubs than the level allows, and a level is won just when every frog is on its own pad.
 
-The proofs stop before the screen, the keyboard and the solver. They take as given which surface is on each square, and each cloth's charge. They don't show that the program never panics or always finishes.
+The proofs stop before the screen, the keyboard and the solver. They take as given where the table ends, which surface is on each square, and each cloth's charge. They don't show that the program never panics or always finishes.
 
 ## What's checked as it runs
 A level has a pad for each frog and at least one cloth, and its frogs start on separate squares of a rectangular table. A level that breaks this, like an index out of range or an overflow, is a panic and not a wrong answer.
