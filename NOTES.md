@@ -3,10 +3,7 @@
 ## Open questions
 SPEC.md is a short brief, so these were decided here.
 
-- **What does a glass mat do?** It insulates. A frog or the rod on a mat touches nothing, not even a frog on the next square, so it keeps its charge.
-- **How does the rod's charge reach a frog?** A frog that lands beside the rod touches it, and the rod takes a share like any frog.
 - **What happens to charge that's left on the rod?** The next rub replaces it, which counts as a change by rubbing. Most moves leave some, and the screen doesn't say that it's gone. The alternative is for a rub to add to it, which would change the levels.
-- **Is a rub one unit or one turn?** One turn. The cloth decides how many units it gives, from -3 to +3.
 - **Is progress saved?** No, since the brief doesn't ask for it. Every level is open from the start instead.
 - **Should Enter both skip the hopping and make a move?** It does, so one that comes just after the last hop spends another rub, or leaves a level that was just won. Undo returns the rub, and the star is kept. The alternative is to ignore Enter for a moment after the hopping.
 
@@ -20,6 +17,9 @@ SPEC.md is a short brief, so these were decided here.
 7. Every level can be won within its rubs.
 
 ## Other rules
+- Glass insulates. A frog or the rod on a mat touches nothing, not even a frog on the next square, so it keeps its charge.
+- A frog that lands beside the rod touches it, and the rod takes a share like a frog.
+- A rub is one turn. The cloth decides how many units it gives, from -3 to +3.
 - A turn has a beat for each unit of the rub, even if the rod gives some away. In each beat every frog hops at most once, and the earliest letter that can hop goes first. So a blocked frog still hops if its way clears in that beat.
 - Each hop goes by the charges at that moment.
 - Frogs don't shield each other from the rod, and don't push or pull each other.
