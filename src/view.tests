@@ -87,6 +87,9 @@ fn panel_lines(screen: Str) -> List<Text> {
   })
 }
 
+// Returns the screen's words as one line, since a sentence may be wrapped.
+fn prose(screen: Str) -> Text { screen.replace("│", "").words().list().join(" ") }
+
 test "the preview shows a bounce hop by hop, before anything is spent" {
   var player = Player { app: App.new(3) }
   screen = player.press("ssd")
@@ -114,6 +117,33 @@ test "the preview shows a frog's charge changing through foil, though it stays p
   screen = player.press("sssdd")
   expect panel_lines(screen) == ["A ↓ pool A+2 B+1", "A ↓ pool A0 rod0", "Total +1"]
   expect screen.contains("(B 0)") and screen.contains("[B+1]")
+}
+
+test "the preview says what a rub wipes off the rod" {
+  var player = Player { app: App.new(6) }
+  expect not player.press(down).contains("Wiped")
+  expect panel_lines(player.press("\r")) == ["A ←", "A ←", "Wiped off the rod +2", "Total +2"]
+}
+
+test "after an undo, what's wiped off goes by the turn that is now the last" {
+  var player = Player { app: App.new(4) }
+  _ = player.press("dddss\r")
+  lines = panel_lines(player.press("aaaw\t"))
+  expect lines[4..] == ["Wiped off the rod +1", "Total +5"]
+  undone = player.press("u")
+  expect undone.contains("Total +4") and not undone.contains("Wiped")
+}
+
+test "nothing is wiped off a rod that was left with 0" {
+  var player = Player { app: App.new(2) }
+  _ = player.press("ddd\t\r")
+  screen = player.press("asss\t")
+  expect screen.contains("Total 0") and not screen.contains("Wiped")
+}
+
+test "the page of rules says that a rub replaces what was left on the rod" {
+  var player = Player {}
+  expect prose(player.press("?")).contains("replaces whatever was left on it")
 }
 
 test "in any game, the preview lists every hop and the frogs end up as its ghosts did" (
@@ -282,8 +312,7 @@ test "the page of rules says that the hopping stops when the rod is empty" {
   // Wool has two units, but the first hop empties the rod.
   expect panel_lines(player.press("s")) == ["A ← pool A-1 rod0", "Total -1"]
 
-  rules = player.press("?").replace("│", "").words().list().join(" ")
-  expect rules.contains("a rod with no charge left moves nothing")
+  expect prose(player.press("?")).contains("a rod with no charge left moves nothing")
 }
 
 test "in a window that's too small the game waits, and q still quits" {
