@@ -144,6 +144,10 @@ fn every_move(puzzle: Level) -> List<Move> {
   puzzle.board.squares().flat_map(square => puzzle.cloths.map(cloth => Move { cloth, square }))
 }
 
+fn allowed_moves(game: Game) -> List<Move> {
+  every_move(game.level).filter(move => (game.preview(move) catch _ { none }) is not none)
+}
+
 fn check_move(edit player: Player, move: Move) {
   line_up(edit player.app, move)
   check_aiming(edit player)
@@ -247,10 +251,44 @@ test "the screen is true all through any game" (index: LevelIndex, seed: u64) {
     check_move(edit player, moves[rng.below(moves.size)])
 
     // Most moves are refused, so the one that's taken is chosen from the others.
-    allowed = moves.filter(move => (player.app.game.preview(move) catch _ { none }) is not none)
-    if rng.choice(allowed) is some(move) {
+    if rng.choice(allowed_moves(player.app.game)) is some(move) {
       check_move(edit player, move)
       take_move(edit player, move)
+    }
+  }
+}
+
+// Every figure here is read from the screen, so it holds whatever the rules do with charge.
+test "a player can account for all charge, from one turn to the next" (
+  index: LevelIndex,
+  seed: u64,
+) {
+  var player = Player { app: App.new(index) }, rng = random.new(seed)
+  board = levels.all[index].board
+  start = Sight.new(player.look(), board)
+
+  // What the frogs began with, and then the total of each turn that hasn't been taken back.
+  var totals: List<Int> = [board.squares().sum(square => start.tile(square).frog?.charge else 0)]
+  for _ in 0..12 {
+    allowed = allowed_moves(player.app.game)
+    if allowed.is_empty() or rng.below(5) == 0 {
+      keys = ["u", "u", "r", "np"][rng.below(4)]
+      _ = player.press(keys)
+      totals.truncate(if keys == "u" { max(totals.size - 1, 1) } else { 1 })
+      continue
+    }
+
+    line_up(edit player.app, allowed[rng.below(allowed.size)])
+    seen = Sight.new(player.look(), board)
+    rubbed = seen.tile(player.app.aim.square).rod else panic("the rod is shown")
+    account = seen.account()
+    expect account.total == totals[totals.size - 1] - account.wiped + rubbed - account.grounded
+    totals.push(account.total)
+
+    var screen = player.tap("\r")
+    while screen.contains("Hop, hop") {
+      expect Sight.new(player.look(), board).account() == account
+      screen = player.wait_for_hop()
     }
   }
 }

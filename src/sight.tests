@@ -136,6 +136,23 @@ pub fn Sight.panel(self) -> Text {
   List.filled_by(15, at => @words_in(4 + at, 52, 79)).filter(line => line != "").join(" ")
 }
 
+// The panel's figures for a turn. One that isn't shown reads as 0, but there has to be a total.
+pub data Account { wiped: Int, grounded: Int, total: Int }
+
+fn figure_after(panel: Str, label: Str) -> Int? {
+  rest = try panel.cut_text(label).1
+  rest.words().first()?.trim_suffix(",").to_int() else panic("{label} has no figure")
+}
+
+pub fn Sight.account(self) -> Account {
+  panel = @panel()
+  Account {
+    wiped: figure_after(panel, "Wiped off the rod") else 0,
+    grounded: figure_after(panel, "grounded") else 0,
+    total: figure_after(panel, "Total") else panic("the panel has no total"),
+  }
+}
+
 pub fn Sight.supplies(self) -> Text { @words_in(20, 0, 80) }
 
 pub fn Sight.status(self) -> Text { @words_in(21, 0, 80) }
