@@ -3,7 +3,6 @@
 ## Open questions
 SPEC.md is a short brief, so these were decided here.
 
-- **What happens to charge that's left on the rod?** The next rub replaces it, which counts as a change by rubbing. Most moves leave some, and the screen doesn't say that it's gone. The alternative is for a rub to add to it, which would change the levels.
 - **Is progress saved?** No, since the brief doesn't ask for it. Every level is open from the start instead.
 - **Should Enter both skip the hopping and make a move?** It does, so one that comes just after the last hop spends another rub, or leaves a level that was just won. Undo returns the rub, and the star is kept. The alternative is to ignore Enter for a moment after the hopping.
 
@@ -15,11 +14,13 @@ SPEC.md is a short brief, so these were decided here.
 5. The preview shows every hop, and what it shows is what happens.
 6. I never get more rubs than the level allows, and I win just when every frog is on its own pad.
 7. Every level can be won within its rubs.
+8. I can account for all charge from the screen. A turn's total is the total of the turn before, less what was wiped off the rod, plus the cloth's charge, less what was grounded.
 
 ## Other rules
 - Glass insulates. A frog or the rod on a mat touches nothing, not even a frog on the next square, so it keeps its charge.
 - A frog that lands beside the rod touches it, and the rod takes a share like a frog.
 - A rub is one turn. The cloth decides how many units it gives, from -3 to +3.
+- The panel says nothing about wiping if the rod was left with 0, on a level's first rub, or for a move that would be refused. After undo it goes by the turn that is now the last.
 - A turn has a beat for each unit of the rub, even if the rod gives some away. In each beat every frog hops at most once, and the earliest letter that can hop goes first. So a blocked frog still hops if its way clears in that beat.
 - Each hop goes by the charges at that moment.
 - Frogs don't shield each other from the rod, and don't push or pull each other.

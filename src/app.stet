@@ -5,8 +5,9 @@ import ./levels
 import ./solver
 import ./turn { Move, Turn }
 
-// A turn that's being acted out on the screen. The game already has its outcome.
-pub data Playback { turn: Turn, hops_shown: Size } where hops_shown <= turn.hops.size
+// A turn that's being acted out on the screen. The game already has its outcome, so `wiped` keeps
+// the charge that its rub wiped off the rod.
+pub data Playback { turn: Turn, wiped: Int, hops_shown: Size } where hops_shown <= turn.hops.size
 
 pub type Hint = lined_up(rubs_needed: Size) | hopeless
 
@@ -62,16 +63,18 @@ pub fn App.confirm(edit self) {
   claim if before.preview() is some(previewed) {
     @game.level == before.game.level
       and @game.turns == before.game.turns + [previewed]
-      and @playback == Playback { turn: previewed, hops_shown: 0 }
+      and @playback == Playback { turn: previewed, wiped: before.game.left_on_rod(), hops_shown: 0 }
   }
 
   claim if before.preview() is none and not before.game.is_won() { identical(self, before) }
 
   if @game.is_won() { return @change_level(1) }
 
+  wiped = @game.left_on_rod()
+
   // The preview is already showing why the move isn't allowed.
   @game.commit(@aim) catch _ { return }
-  @playback = @game.turns.last().map(taken => Playback { turn: taken, hops_shown: 0 })
+  @playback = @game.turns.last().map(taken => Playback { turn: taken, wiped, hops_shown: 0 })
 
   if @game.is_won() {
     edit record = @records.get_or_insert(@level_index, @game.turns.size)

@@ -46,6 +46,11 @@ pub fn Game.frogs(self) -> [Piece] {
   if @turns.last() is some(latest) { latest.end().frogs } else { @level.frogs }
 }
 
+// The charge that the next rub will wipe off.
+pub fn Game.left_on_rod(self) -> Int {
+  if @turns.last() is some(latest) { latest.end().rod.charge } else { 0 }
+}
+
 pub fn Game.rubs_left(self) -> Int { @level.rubs - @turns.size }
 
 pub fn Game.is_won(self) -> Bool {
@@ -66,6 +71,18 @@ pub spec fn Game.allows(self, move: Move) -> Bool {
 pub fn Game.preview(self, move: Move) -> Turn fails Refusal {
   claim if succeeds { result == turn.play(@level.board, @frogs(), move) }
   claim succeeds == @allows(move)
+
+  // From one turn's total to the next, charge is only wiped off the rod, rubbed on or grounded.
+  spec total_before = if @turns.last() is some(latest) {
+    latest.end().total_charge()
+  } else {
+    @level.frogs.sum(frog => frog.charge)
+  }
+
+  claim if succeeds {
+    result.end().total_charge()
+      == total_before - @left_on_rod() + move.cloth.charge - result.drained()
+  }
 
   if @is_won() { fail Refusal.already_won }
   if @rubs_left() == 0 { fail Refusal.out_of_rubs }

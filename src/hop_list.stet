@@ -42,15 +42,17 @@ fn new_charges(before: Scene, after: Scene) -> List<Run> {
   runs
 }
 
-// Accounts for the charge on the frogs and the rod together, from the rub to the last hop.
-pub fn totals(told: Turn) -> List<Run> {
+// Accounts for the charge on the frogs and the rod together, from the end of the turn before to the
+// last hop. `wiped` is what that turn left on the rod.
+pub fn totals(told: Turn, wiped: Int) -> List<List<Run>> {
   (first, last) = (total(told.start), total(told.end()))
   var runs: List<Run> = [words("Total ", ink.quiet), ink.charge(last)]
   if first != last {
     runs.append([words(", grounded ", ink.quiet), ink.charge(first - last)])
   }
 
-  runs
+  if wiped == 0 { return [runs] }
+  [[words("Wiped off the rod ", ink.quiet), ink.charge(wiped)], runs]
 }
 
 fn total(counted: Scene) -> Int { counted.frogs.sum(frog => frog.charge) + counted.rod.charge }

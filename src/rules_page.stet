@@ -6,7 +6,8 @@ const rules: [(Str, Str); 8] = [
   ("Goal", "Get every frog onto the pad with its letter before the rubs run out."),
   (
     "Rod",
-    "Each rub gives it the cloth's charge. It can't be set on metal, or on or beside a frog.",
+    "Each rub gives it the cloth's charge, which replaces whatever was left on it. "
+      + "It can't be set on metal, or on or beside a frog.",
   ),
   (
     "Hops",

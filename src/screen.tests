@@ -82,10 +82,14 @@ fn hop_words(before: Scene, hop: Hop) -> Text {
 }
 
 // The totals are worked out from the rub and the tray, where the screen adds up what's left.
-fn panel_words(told: Turn, hop_count: Size) -> Text {
+fn panel_words(earlier: [Turn], told: Turn, hop_count: Size) -> Text {
   grounded = told.hops.sum(hop => if hop.touch is :grounded(charge) { charge } else { 0 })
   total = told.start.frogs.sum(frog => frog.charge) + told.move.cloth.charge - grounded
   var words = List.filled_by(hop_count, at => hop_words(told.scene(at), told.hops[at]))
+  if earlier.last() is some(before) and before.end().rod.charge != 0 {
+    words.push("Wiped off the rod {signed(before.end().rod.charge)}")
+  }
+
   words.push("Total {signed(total)}")
   words.join(" ") + if grounded == 0 { "" } else { ", grounded {signed(grounded)}" }
 }
@@ -127,7 +131,8 @@ fn check_aiming(edit player: Player) {
   if player.app.game.is_won() {
     expect seen.panel().ends_with("Ribbit!")
   } else {
-    expect seen.panel() == (previewed.map(told => panel_words(told, told.hops.size)) else "")
+    expect seen.panel()
+      == (previewed.map(told => panel_words(player.app.game.turns, told, told.hops.size)) else "")
   }
 }
 
@@ -168,6 +173,7 @@ fn playback_tile(puzzle: Level, taken: Turn, hop_count: Size, square: Square) ->
 fn take_move(edit player: Player, move: Move) {
   line_up(edit player.app, move)
   puzzle = player.app.game.level
+  earlier = player.app.game.turns
   previewed = player.app.game.preview(move)
   _ = player.tap("\r")
   for hop_count in 0..=previewed.hops.size {
@@ -177,7 +183,7 @@ fn take_move(edit player: Player, move: Move) {
         == (square, playback_tile(puzzle, previewed, hop_count, square))
     }
 
-    expect seen.panel() == panel_words(previewed, hop_count)
+    expect seen.panel() == panel_words(earlier, previewed, hop_count)
     expect seen.status().starts_with("Hop, hop")
     _ = player.wait_for_hop()
   }

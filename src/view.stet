@@ -188,12 +188,14 @@ fn playback_picture(puzzle: Level, shown: Playback, palette: ColorSupport) -> Pi
 
 fn side_panel(app: App) {
   if app.playback is some(shown) {
-    return ui.panel("Hops", width: :fill, () => hops(shown.turn, shown.hops_shown))
+    return ui.panel("Hops", width: :fill, () => hops(shown.turn, shown.wiped, shown.hops_shown))
   }
 
   if app.game.is_won() { return ui.panel("Home!", width: :fill, () => celebration()) }
   ui.panel("Preview", width: :fill, () => {
-    if app.preview() is some(previewed) { hops(previewed, previewed.hops.size) }
+    if app.preview() is some(previewed) {
+      hops(previewed, app.game.left_on_rod(), previewed.hops.size)
+    }
   })
 }
 
@@ -206,10 +208,10 @@ fn celebration() {
   ui.spacer()
 }
 
-fn hops(told: Turn, count: Size) {
+fn hops(told: Turn, wiped: Int, count: Size) {
   for line in hop_list.lines(told)[..count] { ui.styled_text(line) }
   ui.spacer()
-  ui.styled_text(hop_list.totals(told))
+  for line in hop_list.totals(told, wiped) { ui.styled_text(line) }
 }
 
 fn supplies(app: App) {

@@ -163,7 +163,8 @@ test "in any game, the preview lists every hop and the frogs end up as its ghost
     before = player.press(player.keys_for(move))
     turn_count = player.app.game.turns.size
     after = player.press("\r")
-    listed = panel_lines(before).filter(line => not line.starts_with("Total"))
+    listed = panel_lines(before)
+      .filter(line => not line.starts_with("Total") and not line.starts_with("Wiped"))
     expect not before.contains("…")
     if player.app.game.turns.size == turn_count {
       expect listed.is_empty()
@@ -347,7 +348,9 @@ test "the hops fit their panel and the charges their badges, for every move that
       for square in puzzle.board.squares() {
         for cloth in puzzle.cloths {
           played = turn.play(puzzle.board, frogs, Move { cloth, square }) catch _ { continue }
-          lines = hop_list.lines(played) + [hop_list.totals(played)]
+
+          // Whatever led here, there has to be room to say that the largest charge was wiped off.
+          lines = hop_list.lines(played) + hop_list.totals(played, wiped: -9)
           rows = lines.sum(line => tui.wrap(line, least_columns - table_width - 2).size)
           expect rows <= table_height - 2
           expect played.hops.all(hop => {
