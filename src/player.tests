@@ -19,16 +19,24 @@ pub fn Player.tap(edit self, keys: Str) -> Text {
   @look().text()
 }
 
-pub fn Player.wait_for_hop(edit self) -> Text {
-  @session.advance(view.hop_time)
+pub fn Player.wait(edit self, time: Duration) -> Text {
+  @session.advance(time)
   @tap("")
 }
 
-// Types these keys, and returns the text on the screen once the frogs have stopped hopping.
-pub fn Player.press(edit self, keys: Str) -> Text {
+pub fn Player.wait_for_hop(edit self) -> Text { @wait(view.hop_time) }
+
+// Types these keys, and returns the text on the screen just as the frogs stop hopping.
+pub fn Player.watch(edit self, keys: Str) -> Text {
   var screen = @tap(keys)
   while @app.playback is not none { screen = @wait_for_hop() }
   screen
+}
+
+// Types these keys, and returns the text on the screen a second after any hopping has ended.
+pub fn Player.press(edit self, keys: Str) -> Text {
+  _ = @watch(keys)
+  @wait(1s)
 }
 
 // Returns the keys that line up a move.

@@ -213,6 +213,28 @@ test "Enter skips the hopping without spending another rub" {
   expect player.app.playback is none and player.app.game.turns.size == 1
 }
 
+test "an Enter that's just too late to skip the hopping doesn't spend a rub" {
+  var player = Player { app: App.new(6) }
+  _ = player.watch("{down}\r")
+  _ = player.wait(200ms)
+  expect player.tap("\r").contains("Rubs left: 1 of 2")
+  _ = player.wait(1s)
+  expect player.press("\r").contains("Home in 2 rubs")
+}
+
+test "a Space that's just too late to skip the hopping doesn't leave a level that's won" {
+  var player = Player {}
+  _ = player.watch("{down}{right.repeat(4)}\r")
+  _ = player.wait(200ms)
+  screen = player.press(" ")
+  expect screen.contains("Level 1:") and screen.contains("Home in 1 rub")
+}
+
+test "a quick player can skip the hopping and make the next move with no pause" {
+  var player = Player { app: App.new(6) }
+  expect player.press("{down}\r\r\r").contains("Home in 2 rubs")
+}
+
 test "other keys skip the hopping, and then do their own job" {
   var player = Player { app: App.new(3) }
   before = player.tap("ssd")
