@@ -37,6 +37,18 @@ test "it says so if there's no terminal" {
   expect main() == 1 and Log.lines.any(line => line.contains("can't use the terminal"))
 }
 
+test "a second Enter leaves a level that's won only once it's over half a second too late to skip" {
+  run_as_written()
+  late = Duration.from_ms(each(-100, -1, 0, 1, 250, 499, 500, 501, 600))
+  Stdin.after(1s, "sdddd\r")
+
+  // The rod is shown alone, and then each of the two hops.
+  Stdin.after(1s + view.hop_time * 3 + late, "\r")
+  Stdin.after(5s, "q")
+  expect main() == 0 and Stdout.out.contains("Home in 1 rub")
+  expect Stdout.out.contains("Cold Shoulder") == (late > 500ms)
+}
+
 test "Ctrl-C ends the program from the page of rules too" {
   run_as_written()
   Stdin.after(1s, "?")
