@@ -4,7 +4,6 @@
 SPEC.md is a short brief, so these were decided here.
 
 - **Is progress saved?** No, since the brief doesn't ask for it. Every level is open from the start instead.
-- **Should Enter both skip the hopping and make a move?** It does, so one that comes just after the last hop spends another rub, or leaves a level that was just won. Undo returns the rub, and the star is kept. The alternative is to ignore Enter for a moment after the hopping.
 
 ## Rules that must always hold
 1. Charge never appears or vanishes, except when I rub the rod or something is grounded on the tray.
@@ -15,6 +14,7 @@ SPEC.md is a short brief, so these were decided here.
 6. I never get more rubs than the level allows, and I win just when every frog is on its own pad.
 7. Every level can be won within its rubs.
 8. I can account for all charge from the screen. A turn's total is the total of the turn before, less what was wiped off the rod, plus the cloth's charge, less what was grounded.
+9. An Enter that I meant as a skip, if it's no more than half a second late, never spends a rub or leaves the level.
 
 ## Other rules
 - Glass insulates. A frog or the rod on a mat touches nothing, not even a frog on the next square, so it keeps its charge.
@@ -34,4 +34,5 @@ SPEC.md is a short brief, so these were decided here.
 - Undo and hints are free and unlimited, and neither costs the star.
 - Changing level restarts it. Stars and ticks last until the program ends.
 - Any key skips the hopping. Enter and Space do only that, and other keys also do their usual job.
+- For half a second after the hopping ends by itself, Enter and Space do nothing, and pressing them doesn't lengthen that wait. Any other key does its usual job at once, and ends the wait. There's no wait after hopping that a key skipped.
 - In a window smaller than 80 by 24 the game waits, and only q works.

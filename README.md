@@ -26,6 +26,8 @@ Before you commit, the preview draws an arrow for every hop, and a ghost such as
 | ? | Show the rules |
 | q | Quit |
 
+Enter or Space also skips the hopping. In case you're just too late, they do nothing for half a second after it ends by itself.
+
 To win the first level, press Down once, Right four times, and Enter.
 
 ## What's proved
@@ -51,6 +53,7 @@ A level has a pad for each frog and at least one cloth, and its frogs start on s
 - The figures on the screen add up from each turn to the next, in random games with undo and restart.
 - The list of hops and the totals fit an 80 by 24 screen, and every charge fits its badge, for every move in every position that can be reached.
 - Text stands out from its background with 16, 256 or full colors, on a light or a dark terminal, for every move at each step of one win of each level. Messages in the terminal's own green and yellow are left to its theme.
+- The half second after the hopping, to the millisecond, and that another key ends it and a skip has none.
 - The keys, the lit row and column, and the stars, including a win of the whole game from the keyboard.
 
 Only a reader can check that the levels' tips and the page of rules describe the rules correctly.

@@ -9,6 +9,9 @@ import ./turn { Move, Turn }
 // the charge that its rub wiped off the rod.
 pub data Playback { turn: Turn, wiped: Int, hops_shown: Size } where hops_shown <= turn.hops.size
 
+// For this long after the hopping ends by itself, the player may still be trying to skip it.
+const reaction_time = 500ms
+
 pub type Hint = lined_up(rubs_needed: Size) | hopeless
 
 pub type App {
@@ -19,6 +22,8 @@ pub type App {
   // The fewest rubs with which each level has been won, by its index.
   pub readonly records: Map<Size, Size> = Map(),
   pub readonly playback: Playback? = none,
+  // When the hopping ended by itself, counted from the program's start.
+  hopping_ended_at: Duration? = none,
   pub readonly hint: Hint? = none,
   pub is_showing_rules: Bool = false,
 }
@@ -82,16 +87,21 @@ pub fn App.confirm(edit self) {
   }
 }
 
-pub fn App.advance_playback(edit self) {
+pub fn App.advance_playback(edit self, now: Duration) {
   shown = @playback else return
-  @playback = if shown.hops_shown < shown.turn.hops.size {
-    Playback { ..shown, hops_shown: shown.hops_shown + 1 }
+  if shown.hops_shown < shown.turn.hops.size {
+    @playback = Playback { ..shown, hops_shown: shown.hops_shown + 1 }
   } else {
-    none
+    (@playback, @hopping_ended_at) = (none, now)
   }
 }
 
-pub fn App.skip_playback(edit self) { @playback = none }
+pub fn App.is_just_after_hopping(self, now: Duration) -> Bool {
+  @hopping_ended_at is some(ended) and now - ended <= reaction_time
+}
+
+// Ends the hopping, or the wait that follows it.
+pub fn App.skip_playback(edit self) { (@playback, @hopping_ended_at) = (none, none) }
 
 // Lines up the first move of a shortest way to win from here.
 pub fn App.give_hint(edit self) {

@@ -169,7 +169,7 @@ fn playback_tile(puzzle: Level, taken: Turn, hop_count: Size, square: Square) ->
   tile
 }
 
-// Makes a move that's allowed, and watches each hop of it.
+// Makes a move that's allowed, watches each hop of it, and waits until Enter works again.
 fn take_move(edit player: Player, move: Move) {
   line_up(edit player.app, move)
   puzzle = player.app.game.level
@@ -189,6 +189,7 @@ fn take_move(edit player: Player, move: Move) {
   }
 
   check_aiming(edit player)
+  _ = player.wait(1s)
 }
 
 test "the screen is true of every move, at each step of a win of each level" {
@@ -296,6 +297,8 @@ test "a player can account for all charge, from one turn to the next" (
       expect Sight.new(player.look(), board).account() == account
       screen = player.wait_for_hop()
     }
+
+    _ = player.wait(1s)
   }
 }
 

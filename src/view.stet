@@ -71,7 +71,7 @@ fn rules_screen(edit app: App) {
 }
 
 fn play_screen(edit app: App, palette: ColorSupport) {
-  if app.playback is not none { run_playback(edit app) }
+  run_playback(edit app)
   handle_keys(edit app)
   header(app)
   ui.column(height: :fixed(2), () => ui.text(app.game.level.tip))
@@ -90,15 +90,20 @@ fn play_screen(edit app: App, palette: ColorSupport) {
 }
 
 // Any key skips to the end of the turn. Enter and Space do only that, so that an impatient player
-// doesn't make a move whose preview they haven't seen.
+// doesn't make a move whose preview they haven't seen. For the same reason they do nothing if they
+// come just too late to skip.
 fn run_playback(edit app: App) {
+  now = ui.elapsed()
   ui.intercept_keys(event => {
+    is_skip_key = event is :key(:enter | :char(' '), _)
+    if is_skip_key and app.is_just_after_hopping(now) { return true }
+
     was_playing = app.playback is not none
     app.skip_playback()
-    was_playing and event is :key(:enter | :char(' '), _)
+    was_playing and is_skip_key
   })
 
-  if ui.every("hop", hop_time) { app.advance_playback() }
+  if app.playback is not none and ui.every("hop", hop_time) { app.advance_playback(now) }
 }
 
 fn handle_keys(edit app: App) {
