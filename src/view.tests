@@ -24,6 +24,13 @@ test "c, Space and Backspace do what Tab, Enter and u do" {
   expect (player.app.aim, player.app.game.turns.size) != before_key
 }
 
+test "Backspace undoes when it's sent as Ctrl-H, and gives no hint" {
+  var player = Player { app: App.new(2) }
+  _ = player.press("ddd\t\r")
+  screen = player.press("\x08")
+  expect screen.contains("Rubs left: 2 of 2") and not screen.contains("Hint")
+}
+
 test "the rod stops at the edge of the table" {
   var player = Player {}
   _ = player.press("d".repeat(20) + "w".repeat(20))
