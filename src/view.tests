@@ -31,6 +31,34 @@ test "Backspace undoes when it's sent as Ctrl-H, and gives no hint" {
   expect screen.contains("Rubs left: 2 of 2") and not screen.contains("Hint")
 }
 
+// What terminals send for each named key in README.md, beside a key with the same job.
+const key_forms: List<(Text, List<Text>)> = [
+  ("w", [up, "\x1bOA"]),
+  ("s", [down, "\x1bOB"]),
+  ("d", [right, "\x1bOC"]),
+  ("a", [left, "\x1bOD"]),
+  ("c", ["\t"]),
+  (" ", ["\r", "\x1bOM"]),
+  ("u", ["\x7f", "\x08"]),
+]
+
+test "a key does its job however a terminal sends it, and no other control character has one" {
+  controls = List.filled_by(32, code => "{Char(u8(code))}")
+  sent = each(controls + key_forms.flat_map(form => copy form.1))
+
+  // Every job changes the screen from here.
+  var player = Player { app: App.new(9) }
+  before = player.press("h\rha")
+  var other = copy player
+  other.session.send_keys(sent, uses_alt: false)
+  if key_forms.first_where(form => form.1.has(sent)) is some((twin, _)) {
+    after = player.press(twin)
+    expect after != before and other.press("") == after
+  } else {
+    expect other.press("") == before
+  }
+}
+
 test "the rod stops at the edge of the table" {
   var player = Player {}
   _ = player.press("d".repeat(20) + "w".repeat(20))
