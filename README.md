@@ -19,7 +19,7 @@ Before you commit, the preview draws an arrow for every hop, and a ghost such as
 | Arrows, or w a s d | Move the rod |
 | Tab or c | Change the cloth |
 | Enter or Space | Rub the rod and set it down, or go on after a win |
-| u or Backspace | Undo |
+| u, Backspace or Ctrl-H | Undo |
 | r | Restart the level |
 | h | Line up the best next move |
 | n, p | Next or previous level |

@@ -120,13 +120,18 @@ fn handle_keys(edit app: App) {
 
   if ui.is_pressed(:tab) or ui.is_pressed(:char('c')) { app.next_cloth() }
   if ui.is_pressed(:enter) or ui.is_pressed(:char(' ')) { app.confirm() }
-  if ui.is_pressed(:char('u')) or ui.is_pressed(:backspace) { app.undo() }
+  if ui.is_pressed(:char('u')) or is_backspace_pressed() { app.undo() }
   if ui.is_pressed(:char('r')) { app.restart() }
   if ui.is_pressed(:char('h')) { app.give_hint() }
   if ui.is_pressed(:char('?')) { app.is_showing_rules = true }
   if ui.is_pressed(:char('n')) { app.change_level(1) }
   if ui.is_pressed(:char('p')) { app.change_level(-1) }
   if ui.is_pressed(:char('q')) { ui.quit() }
+}
+
+// Some terminals send Backspace as Ctrl-H.
+fn is_backspace_pressed() -> Bool {
+  ui.is_pressed(:backspace) or ui.is_pressed(:char('h'), mods: :ctrl)
 }
 
 fn header(app: App) {
