@@ -432,6 +432,13 @@ test "? shows all of the rules, and the key that closes them does nothing else" 
   expect player.press(each("\r", "q", "?", "a")) == before and not player.session.has_quit()
 }
 
+test "Ctrl-H and Ctrl-A close the page of rules, and undo nothing" {
+  var player = Player { app: App.new(2) }
+  _ = player.press("ddd\t\r?")
+  screen = player.press(each("\x08", "\x01"))
+  expect not screen.contains("How to play") and screen.contains("Rubs left: 1 of 2")
+}
+
 test "the page of rules says that the hopping stops when the rod is empty" {
   var player = Player { app: App.new(1) }
 
