@@ -56,3 +56,15 @@ test "Ctrl-C ends the program from the page of rules too" {
   Stdin.after(3s, "q")
   expect main() == 130
 }
+
+test "Ctrl-Z suspends the program from the page of rules, which stays open" {
+  run_as_written()
+  Stdin.after(1s, "?")
+  Stdin.after(2s, "\x1a")
+
+  // This q only closes the page, so it's the Ctrl-C that ends the program.
+  Stdin.after(3s, "q")
+  Stdin.after(4s, "\x03")
+  expect main() == 130
+  expect Terminal.set_input_mode.calls.count(call => call.args.mode == :stopped) == 1
+}

@@ -439,6 +439,23 @@ test "Ctrl-H and Ctrl-A close the page of rules, and undo nothing" {
   expect not screen.contains("How to play") and screen.contains("Rubs left: 1 of 2")
 }
 
+test "every key but Ctrl-C and Ctrl-Z closes the page of rules, and does nothing else" {
+  var keys: List<Key> = [:enter, :tab, :backspace, :escape, :up, :down, :left, :right]
+  keys.append([:home, :end, :page_up, :page_down, :insert, :delete, :function(1), :char('é')])
+  for code in 32..127 { keys.push(:char(Char(u8(code)))) }
+
+  mods = each(tui.Mods.all)
+  var start = Player { app: App.new(9) }
+  before = start.press("h\rha")
+  _ = start.press("?")
+  for key in keys {
+    if mods == :ctrl and key is :char('c' | 'z') { continue }
+    var player = copy start
+    player.session.send_event(:key(key, mods))
+    expect (key, player.tap("") == before, player.session.has_quit()) == (key, true, false)
+  }
+}
+
 test "the page of rules says that the hopping stops when the rod is empty" {
   var player = Player { app: App.new(1) }
 
