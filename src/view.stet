@@ -65,7 +65,8 @@ fn too_small() {
 fn rules_screen(edit app: App) {
   // Ctrl-C and Ctrl-Z have to get through.
   ui.intercept_keys(
-    event => event is not :key(_, :ctrl) and replace(edit app.is_showing_rules, false)
+    event => event is not :key(:char('c' | 'z'), :ctrl)
+      and replace(edit app.is_showing_rules, false)
   )
   ui.panel("How to play", width: :fixed(least_columns), padding: (1, 0), () => rules_page.show())
 }
