@@ -439,6 +439,18 @@ test "Ctrl-H and Ctrl-A close the page of rules, and undo nothing" {
   expect not screen.contains("How to play") and screen.contains("Rubs left: 1 of 2")
 }
 
+test "a key that the library has no name for counts as a key" {
+  // The keypad's 5 with Num Lock off, as three terminals send it.
+  key = each("\x1b[E", "\x1bOE", "\x1b[G")
+  var player = Player { app: App.new(6) }
+  before = player.press(down)
+  expect player.press("?{key}") == before
+
+  // It skips the hopping, or ends the wait after it.
+  _ = if each(true, false) { player.tap("\r") } else { player.watch("\r") }
+  expect player.press("{key}\r").contains("Home in 2 rubs")
+}
+
 test "every key but Ctrl-C and Ctrl-Z closes the page of rules, and does nothing else" {
   var keys: List<Key> = [:enter, :tab, :backspace, :escape, :up, :down, :left, :right]
   keys.append([:home, :end, :page_up, :page_down, :insert, :delete, :function(1), :char('é')])
