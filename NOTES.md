@@ -5,7 +5,6 @@ SPEC.md is a short brief, so these were decided here.
 
 - **Is progress saved?** No, since the brief doesn't ask for it. Every level is open from the start instead.
 - **Is Alt with a key one key or two?** Two. Terminals send it as Esc and then that key, and it's read that way. So Alt-u closes the page of rules and then undoes, and Alt-Enter ends the hopping or its wait and then acts as Enter. The alternative is to read them as one key, which would lose a key that's typed right after Esc.
-- **Does a key that the terminal library has no name for count as "any key"?** No, since it never reaches the game. The keypad's 5 with Num Lock off is one, so it leaves the page of rules open.
 
 ## Rules that must always hold
 1. Charge never appears or vanishes, except when I rub the rod or something is grounded on the tray.

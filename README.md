@@ -54,7 +54,7 @@ A level has a pad for each frog and at least one cloth, and its frogs start on s
 - The list of hops and the totals fit an 80 by 24 screen, and every charge fits its badge, for every move in every position that can be reached.
 - Text stands out from its background with 16, 256 or full colors, on a light or a dark terminal, for every move at each step of one win of each level. Messages in the terminal's own green and yellow are left to its theme.
 - The half second after the hopping, to the millisecond, and that another key ends it and a skip has none.
-- The keys, in each form that terminals send them, and that any key that reaches the game closes the page of rules and does nothing else, apart from Ctrl-C and Ctrl-Z.
+- The keys, in each form that terminals send them, and that any key but Ctrl-C and Ctrl-Z closes the page of rules and does nothing else. Alt with a key arrives as two keys, Esc and then that key.
 - The lit row and column and the stars, including a win of the whole game from the keyboard.
 
 Only a reader can check that the levels' tips and the page of rules describe the rules correctly.

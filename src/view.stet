@@ -1,7 +1,7 @@
 // What the screen shows, and what each key does.
 import colors { ColorSupport }
 import extra/term_ui as ui
-import extra/tui { Key, Run, Style }
+import extra/tui { Event, Key, Run, Style }
 import ./app { App, Hint, Playback }
 import ./board { Direction }
 import ./game { Refusal }
@@ -62,9 +62,15 @@ fn too_small() {
   if ui.is_pressed(:char('q')) { ui.quit() }
 }
 
+// `intercept_keys` alone would miss a key that has no name, such as the keypad's 5.
+fn on_any_key(handler: fn(Event) -> Bool) {
+  ui.intercept_keys(handler)
+  ui.on_event(event => event is :unknown(_) and handler(event))
+}
+
 fn rules_screen(edit app: App) {
   // Ctrl-C and Ctrl-Z have to get through.
-  ui.intercept_keys(
+  on_any_key(
     event => event is not :key(:char('c' | 'z'), :ctrl)
       and replace(edit app.is_showing_rules, false)
   )
@@ -95,7 +101,7 @@ fn play_screen(edit app: App, palette: ColorSupport) {
 // come just too late to skip.
 fn run_playback(edit app: App) {
   now = ui.elapsed()
-  ui.intercept_keys(event => {
+  on_any_key(event => {
     is_skip_key = event is :key(:enter | :char(' '), _)
     if is_skip_key and app.is_just_after_hopping(now) { return true }
 
