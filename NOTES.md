@@ -3,8 +3,9 @@
 ## Open questions
 SPEC.md is a short brief, so these were decided here.
 
-- **Is progress saved?** No, since the brief doesn't ask for it. Every level is open from the start instead.
-- **Is Alt with a key one key or two?** Two. Terminals send it as Esc and then that key, and it's read that way. So Alt-u closes the page of rules and then undoes, and Alt-Enter ends the hopping or its wait and then acts as Enter. The alternative is to read them as one key, which would lose a key that's typed right after Esc.
+- **Do two levels with the same puzzle share a star?** No. Each level has its own best win, so a copy of a level that has a star starts without one.
+- **What if the file is edited while a game runs on it?** The game won't write over the edit. Its saves fail, and the screen says why, so whatever is won or built after that is lost on quitting. The alternative is to merge the two.
+- **Do frogs side by side touch at the start if one is on glass?** No, as in play, so the workshop accepts them.
 
 ## Rules that must always hold
 1. Charge never appears or vanishes, except when I rub the rod or something is grounded on the tray.
@@ -13,9 +14,12 @@ SPEC.md is a short brief, so these were decided here.
 4. No frog falls off the table, or lands on another frog or the rod.
 5. The preview shows every hop, and what it shows is what happens.
 6. I never get more rubs than the level allows, and I win just when every frog is on its own pad.
-7. Every level can be won within its rubs.
+7. Every level that I can open, built or pasted, can be won within its rubs, in its par and no sooner, and its preview lists every hop and the total at 80 by 24.
 8. I can account for all charge from the screen. A turn's total is the total of the turn before, less what was wiped off the rod, plus the cloth's charge, less what was grounded.
 9. An Enter that I meant as a skip, if it's no more than half a second late, never spends a rub or leaves the level.
+10. A star or tick stays with the puzzle that earned it, whatever I add, replace, delete or paste.
+11. Nothing that was saved is lost, unless I delete or replace it.
+12. The built-in levels never change.
 
 ## Other rules
 - Glass insulates. A frog or the rod on a mat touches nothing, not even a frog on the next square, so it keeps its charge.
@@ -33,8 +37,19 @@ SPEC.md is a short brief, so these were decided here.
 - A pad hides the surface under it, so pads are only put on wood.
 - On a terminal with only 16 colors the table is plain black, so the rod's row and column aren't lit.
 - Undo and hints are free and unlimited, and neither costs the star.
-- Changing level restarts it. Stars and ticks last until the program ends.
+- Every level is open from the start, and changing level restarts it.
 - Any key skips the hopping. Enter and Space do only that, and other keys also do their usual job.
 - For half a second after the hopping ends by itself, Enter and Space do nothing, and pressing them doesn't lengthen that wait. Any other key does its usual job at once, and ends the wait. There's no wait after hopping that a key skipped.
 - Every key closes the page of rules and does nothing else, except that Ctrl-C ends the program, and Ctrl-Z suspends it and leaves the page open.
-- In a window smaller than 80 by 24 the game waits, and only q works.
+- Alt with a key is two keys, Esc and then that key. So Alt-u closes the page of rules and then undoes, and Alt-Enter ends the hopping or its wait and then acts as Enter.
+- In a window smaller than 80 by 24 the game waits, and only q works. It still asks first if I'd lose edits.
+- A puzzle is a level's table, frogs, pads and cloths. The order of the cloths doesn't count.
+- A refusal gives the first kind of fault that the draft has, and names every frog that has it.
+- A draft has edits to lose if it differs from the level that it was copied from. Ctrl-C doesn't ask.
+- Only y answers yes to a question. Any other key goes back, and does nothing else.
+- A new frog has no charge, and one that's moved keeps its own. A key that changes nothing isn't an edit to undo.
+- A title's characters are counted as Unicode code points. Spaces count, and control characters and marks that change the direction of text aren't printable.
+- Deleting a level opens the one that moves up into its place, or the one before it if it was the last.
+- A file that doesn't say which level I'm on opens on the first of mine, or on level 1 if I have none. If the level that I was on has been taken out by hand, it opens the one with that number, or else the last.
+- A file in a folder that's missing or can't be written still opens, and its saves fail. Such a file can't be marked as in use.
+- If the last save failed, quitting tries once more, and says so if that fails too.
