@@ -101,7 +101,8 @@ fn supplies_words(app: App) -> Text {
     if cloth == app.aim.cloth { "[{label}]" } else { label }
   })
 
-  "Rub with {cloths.join(" ")} Rubs left: {puzzle.rubs - app.game.turns.size} of {puzzle.rubs}"
+  rubs_left = puzzle.rubs - app.game.turns.size
+  "Rub with {cloths.join(" ")} Par {puzzle.par} Rubs left: {rubs_left} of {puzzle.rubs}"
 }
 
 // How the status line should begin. A move is called a win just when making it does win.

@@ -232,8 +232,9 @@ fn hops(told: Turn, wiped: Int, count: Size) {
 }
 
 fn supplies(app: App) {
+  puzzle = app.game.level
   var cloths: List<Run> = [words("Rub with ")]
-  for cloth in app.game.level.cloths {
+  for cloth in puzzle.cloths {
     label = "{cloth.name} {ink.charge(cloth.charge).text}"
     style = ink.charge_style(cloth.charge)
     cloths.push(
@@ -247,7 +248,7 @@ fn supplies(app: App) {
 
   ui.row(() => {
     ui.styled_text(cloths, wraps: false, width: :fill)
-    ui.label("Rubs left: {app.game.rubs_left()} of {app.game.level.rubs}")
+    ui.label("Par {puzzle.par}   Rubs left: {app.game.rubs_left()} of {puzzle.rubs}")
   })
 }
 
