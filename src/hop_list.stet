@@ -4,14 +4,22 @@ import ./ink { words }
 import ./scene { Scene }
 import ./turn { Hop, Turn }
 
-pub fn lines(told: Turn) -> List<List<Run>> {
+// A hop that changes five charges wraps onto a second row. If there's no room for that, the lines
+// leave out the word "pool", and then each fits on one.
+pub fn lines(told: Turn, columns: Size, rows: Int) -> List<List<Run>> {
   claim result.size == told.hops.size
 
-  List.filled_by(told.hops.size, at => line(told.scene(at), told.hops[at]))
+  full = lines_of(told, is_brief: false)
+  if full.sum(runs => tui.wrap(runs, columns).size) <= rows { return full }
+  lines_of(told, is_brief: true)
+}
+
+fn lines_of(told: Turn, is_brief: Bool) -> List<List<Run>> {
+  List.filled_by(told.hops.size, at => line(told.scene(at), told.hops[at], is_brief))
 }
 
 // Names the frog and its direction, and then each charge that its landing changes.
-fn line(before: Scene, hop: Hop) -> List<Run> {
+fn line(before: Scene, hop: Hop, is_brief: Bool) -> List<Run> {
   var runs: List<Run> = [
     ink.frog_name(hop.frog),
     words(" {hop.direction.arrow}", ink.frog_style(hop.frog)),
@@ -20,7 +28,7 @@ fn line(before: Scene, hop: Hop) -> List<Run> {
   match hop.touch {
     :nothing => {}
     :shared if changes.is_empty() => runs.push(words(" pool, no change", ink.quiet))
-    :shared => runs.push(words(" pool", ink.quiet))
+    :shared => if not is_brief { runs.push(words(" pool", ink.quiet)) }
     :grounded(_) => runs.push(words(" GND", ink.warning))
   }
 

@@ -226,9 +226,11 @@ fn celebration() {
 }
 
 fn hops(told: Turn, wiped: Int, count: Size) {
-  for line in hop_list.lines(told)[..count] { ui.styled_text(line) }
+  totals = hop_list.totals(told, wiped)
+  lines = hop_list.lines(told, least_columns - table_width - 2, table_height - 2 - totals.size)
+  for line in lines[..count] { ui.styled_text(line) }
   ui.spacer()
-  for line in hop_list.totals(told, wiped) { ui.styled_text(line) }
+  for line in totals { ui.styled_text(line) }
 }
 
 fn supplies(app: App) {

@@ -1,4 +1,4 @@
-import ./board { Square }
+import ./board { Board, Square }
 import ./player { Player }
 import ./solver
 import ./turn { Move }
@@ -511,7 +511,8 @@ test "the hops fit their panel and the charges their badges, for every move that
           played = turn.play(puzzle.board, frogs, Move { cloth, square }) catch _ { continue }
 
           // Whatever led here, there has to be room to say that the largest charge was wiped off.
-          lines = hop_list.lines(played) + hop_list.totals(played, wiped: -9)
+          // The built-in levels never need the brief lines, so these are the full ones.
+          lines = hop_list.lines(played, 80, 99) + hop_list.totals(played, wiped: -9)
           rows = lines.sum(line => tui.wrap(line, least_columns - table_width - 2).size)
           expect rows <= table_height - 2
           expect played.hops.all(hop => {
@@ -526,4 +527,25 @@ test "the hops fit their panel and the charges their badges, for every move that
       }
     }
   }
+}
+
+test "twelve hops and the totals fit the panel, though two hops change five charges" {
+  board = Board.new("/===.=.\n/.=====\n..=.=//\n==/=//=\n....=/.")
+  frogs = [(6, 3), (3, 0), (2, 0), (1, 0)].map(((column, row)) => Piece {
+    square: Square { column, row },
+    charge: -3,
+  })
+
+  played = turn.play(board, frogs, Move { cloth: :vinyl, square: Square { column: 6, row: 0 } })
+  wiped = each(0, 2)
+  var session = ui.Session.new((least_columns - table_width, table_height))
+  shown = session
+    .render((edit provider) => with ui.View = edit provider {
+      ui.panel("Preview", height: :fill, () => hops(played, wiped, played.hops.size))
+    })
+    .text()
+
+  expect ["↑", "↓", "←", "→"].sum(arrow => shown.count(arrow)) == 12
+  expect shown.contains("Total -9") and not shown.contains("…")
+  expect shown.contains("Wiped") == (wiped != 0) and shown.contains("pool A") == (wiped == 0)
 }
