@@ -83,6 +83,22 @@ pub fn Board.surface(self, square: Square) -> Surface {
   @surfaces[square.row * @columns + square.column]
 }
 
+pub fn Board.lay(edit self, square: Square, surface: Surface) {
+  require @has(square)
+
+  @surfaces[square.row * @columns + square.column] = surface
+}
+
+// Moves the right and bottom edges. New squares are wood.
+pub fn Board.resized(self, columns: Size, rows: Size) -> Board {
+  surfaces = List.filled_by(columns * rows, at => {
+    square = Square { column: at % columns, row: at / columns }
+    if @has(square) { @surface(square) } else { Surface.wood }
+  })
+
+  Board { columns, rows, surfaces }
+}
+
 // Lists the squares in reading order.
 pub fn Board.squares(self) -> List<Square> {
   var squares = List<Square>()
