@@ -1,0 +1,71 @@
+// Drafts and levels of the player's own, for the tests.
+import random
+import ./board { Square, Surface }
+import ./draft { Draft, Edit }
+import ./inspection
+import ./level { Level }
+import ./levels
+import ./turn { Cloth, Move }
+
+// Counts from 1, as the player does.
+pub fn square(column: Int, row: Int) -> Square { Square { column: column - 1, row: row - 1 } }
+
+// A copy of the built-in level with this number, after some edits.
+pub fn edited(number: Int, changes: [Edit]) -> Draft {
+  var draft = Draft.of(levels.all[number - 1])
+  for change in changes { draft.apply(change) }
+  draft
+}
+
+// Level 1 with its pad moved along the frog's row. Columns 1 and 5 can be won, and so can 4, which
+// is where it was.
+pub fn far_pad(title: Str = "Far Pad", column: Int = 5) -> Level {
+  inspection.inspect(edited(1, [
+    :toggle_pad(0, square(4, 2)),
+    :toggle_pad(0, square(column, 2)),
+    :rename(title),
+  ]))
+}
+
+// A table of any size with one to four frogs. Pads at random could seldom be reached, so most are
+// put where a few moves leave the frogs.
+pub fn random_draft(edit rng: random.Rng) -> Draft {
+  var draft = edited(1, [:toggle_frog(0, square(2, 2)), :toggle_pad(0, square(4, 2))])
+  draft.apply(:resize(3 + rng.below(5), 3 + rng.below(3)))
+  draft.apply(:choose_cloths(List.filled_by(3, _ => Cloth.all[rng.below(6)])))
+  var squares = draft.board.squares()
+  for _ in 0..rng.below(squares.size) {
+    draft.apply(:lay(squares[rng.below(squares.size)], Surface.all[rng.below(4)]))
+  }
+
+  rng.shuffle(edit squares)
+  for letter in 0..1 + rng.below(4) {
+    draft.apply(:toggle_frog(letter, squares[letter]))
+    draft.apply(:add_charge(squares[letter], rng.below(7) - 3))
+  }
+
+  var frogs = draft.frogs.filter_map(frog => frog)
+  for _ in 0..rng.below(16) {
+    move = Move {
+      cloth: draft.cloths[rng.below(draft.cloths.size)],
+      square: squares[rng.below(squares.size)],
+    }
+
+    played = turn.play(draft.board, frogs, move) catch _ { continue }
+    frogs = copy played.end().frogs
+  }
+
+  for letter, frog in frogs {
+    pad = if rng.below(8) == 0 { squares[rng.below(squares.size)] } else { frog.square }
+    draft.apply(:toggle_pad(letter, pad))
+    if rng.below(8) > 0 { draft.apply(:lay(pad, :wood)) }
+  }
+
+  draft
+}
+
+pub fn random_level(edit rng: random.Rng) -> Level {
+  loop {
+    return inspection.inspect(random_draft(edit rng)) catch _ { continue }
+  }
+}
