@@ -2,6 +2,7 @@
 import ./board { Direction, Square }
 import ./game { Game }
 import ./levels
+import ./progress { Progress }
 import ./solver
 import ./turn { Move, Turn }
 
@@ -15,30 +16,45 @@ const reaction_time = 500ms
 pub type Hint = lined_up(rubs_needed: Size) | hopeless
 
 pub type App {
-  pub readonly level_index: Size,
+  pub readonly progress: Progress,
   pub readonly game: Game,
   // The move that the player is lining up.
   pub readonly aim: Move,
-  // The fewest rubs with which each level has been won, by its index.
-  pub readonly records: Map<Size, Size> = Map(),
   pub readonly playback: Playback? = none,
   // When the hopping ended by itself, counted from the program's start.
   hopping_ended_at: Duration? = none,
   pub readonly hint: Hint? = none,
   pub is_showing_rules: Bool = false,
 }
+  // The game is of the level that's open, so a win can't be noted for another puzzle.
+  claim @game.level == @progress.current()
 
+// Starts a new game, on one of the built-in levels.
 pub fn App.new(level_index: Size = 0) -> App {
-  claim result.level_index == level_index and result.game == Game.new(levels.all[level_index])
+  claim result.progress.level_index == level_index
+  claim result.game == Game.new(levels.all[level_index])
 
-  puzzle = levels.all[level_index]
+  var progress = Progress.new()
+  progress.open(level_index)
+  App.resume(progress)
+}
+
+// Starts the level that's open from its beginning.
+pub fn App.resume(take progress: Progress) -> App {
+  claim result.progress == old progress and result.game == Game.new((old progress).current())
+
+  puzzle = progress.current()
   aim = Move { cloth: puzzle.cloths[0], square: Square { column: 0, row: 0 } }
-  App { level_index, game: Game.new(puzzle), aim }
+  App { game: Game.new(puzzle), progress, aim }
 }
 
 // Opens a later level, or an earlier one if `step` is negative. The first follows the last.
 pub fn App.change_level(edit self, step: Int) {
-  self = App { ..App.new((@level_index + step).floor_mod(levels.all.size)), records: @records }
+  claim @progress.own == old @progress.own and @progress.bests == old @progress.bests
+
+  var progress = @progress
+  progress.open((progress.level_index + step).floor_mod(progress.level_count()))
+  self = App.resume(progress)
 }
 
 pub fn App.move_rod(edit self, direction: Direction) {
@@ -81,10 +97,7 @@ pub fn App.confirm(edit self) {
   @game.commit(@aim) catch _ { return }
   @playback = @game.turns.last().map(taken => Playback { turn: taken, wiped, hops_shown: 0 })
 
-  if @game.is_won() {
-    edit record = @records.get_or_insert(@level_index, @game.turns.size)
-    record = min(record, @game.turns.size)
-  }
+  if @game.is_won() { @progress.record_win(@game.turns.size) }
 }
 
 pub fn App.advance_playback(edit self, now: Duration) {
@@ -105,7 +118,7 @@ pub fn App.skip_playback(edit self) { (@playback, @hopping_ended_at) = (none, no
 
 // Lines up the first move of a shortest way to win from here.
 pub fn App.give_hint(edit self) {
-  claim @game == old @game and @records == old @records
+  claim @game == old @game and @progress == old @progress
 
   match solver.solve(@game.level, @game.frogs(), @game.rubs_left()) {
     none => @hint = :hopeless
@@ -120,7 +133,7 @@ pub fn App.forget_hint(edit self) { @hint = none }
 
 // Takes back a move, and lines it up again so that it can be adjusted.
 pub fn App.undo(edit self) {
-  claim @game.level == old @game.level and @records == old @records
+  claim @game.level == old @game.level and @progress == old @progress
   claim if (old @game.turns).last() is some(undone) {
     @game.turns + [undone] == old @game.turns and @aim == undone.move
   } else {
@@ -131,7 +144,7 @@ pub fn App.undo(edit self) {
 }
 
 pub fn App.restart(edit self) {
-  claim @game == Game.new(old @game.level) and @records == old @records
+  claim @game == Game.new(old @game.level) and @progress == old @progress
 
   @game.restart()
 }

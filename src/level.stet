@@ -19,3 +19,11 @@ pub data Level {
 pub fn Level.is_solved_by(self, frogs: [Piece]) -> Bool {
   frogs.size == @pads.size and every at, frog in frogs { frog.square == @pads[at] }
 }
+
+// Says that the levels differ in nothing but their words and their allowance of rubs.
+pub fn Level.has_puzzle_of(self, other: Level) -> Bool {
+  @board == other.board
+    and @frogs == other.frogs
+    and @pads == other.pads
+    and @cloths == other.cloths
+}

@@ -123,7 +123,7 @@ pub fn Sight.tile(self, square: Square) -> Tile {
 pub fn Sight.shade(self, square: Square) -> Color { @cells_of(square)[0][0].style.background }
 
 // The marks to the right of the game's name.
-pub fn Sight.level_marks(self) -> List<Cell> { @cells[0][30..].filter(cell => cell.char != ' ') }
+pub fn Sight.level_marks(self) -> List<Cell> { @cells[0][24..].filter(cell => cell.char != ' ') }
 
 fn Sight.words_in(self, row: Int, first_column: Int, end_column: Int) -> Text {
   cells = @cells[row]

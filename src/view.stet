@@ -8,7 +8,6 @@ import ./game { Refusal }
 import ./hop_list
 import ./ink { words }
 import ./level { Level }
-import ./levels
 import ./picture { Picture }
 import ./rules_page
 import ./scene { Piece }
@@ -143,15 +142,16 @@ fn is_backspace_pressed() -> Bool {
 
 fn header(app: App) {
   var marks = List<Run>()
-  for index, puzzle in levels.all {
-    mark = match app.records.get(index) {
+  for index, best in app.progress.bests {
+    mark = match best {
       none => words("·")
-      some(rubs) if rubs <= puzzle.par => words("★", ink.warning)
+      some(rubs) if rubs <= app.progress.level(index).par => words("★", ink.warning)
       some(_) => words("✓", ink.good)
     }
 
     marks.push(words(" "))
-    marks.push(Run { ..mark, style: Style { ..mark.style, reverse: index == app.level_index } })
+    is_open = index == app.progress.level_index
+    marks.push(Run { ..mark, style: Style { ..mark.style, reverse: is_open } })
   }
 
   ui.row(() => {
@@ -161,7 +161,7 @@ fn header(app: App) {
 }
 
 fn tabletop(app: App, palette: ColorSupport) {
-  title = "Level {app.level_index + 1}: {app.game.level.title}"
+  title = "Level {app.progress.level_index + 1}: {app.game.level.title}"
   drawn = if app.playback is some(shown) {
     playback_picture(app.game.level, shown, palette)
   } else {
@@ -282,7 +282,7 @@ fn advice(hint: Hint) -> Text {
 fn praise(app: App) -> Text {
   (used, par) = (app.game.turns.size, app.game.level.par)
   verdict = if used <= par { "★ Perfect!" } else { "It can be done in {par}." }
-  next = if app.records.size == levels.all.size {
+  next = if app.progress.bests.all(best => best is not none) {
     "You've won every level!"
   } else {
     "Press Enter to go on."

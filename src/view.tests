@@ -1,5 +1,8 @@
 import ./board { Board, Square }
+import ./levels
 import ./player { Player }
+import ./progress { Progress }
+import ./samples
 import ./solver
 import ./turn { Move }
 
@@ -548,4 +551,22 @@ test "twelve hops and the totals fit the panel, though two hops change five char
   expect ["↑", "↓", "←", "→"].sum(arrow => shown.count(arrow)) == 12
   expect shown.contains("Total -9") and not shown.contains("…")
   expect shown.contains("Wiped") == (wiped != 0) and shown.contains("pool A") == (wiped == 0)
+}
+
+test "my levels follow level 14, and the header has a mark for each of the twelve" {
+  var progress = Progress.new()
+  for number in 15..=26 { progress.add(samples.far_pad("Mine {number}")) }
+  var player = Player { app: App.resume(progress) }
+  won = player.press("h\rh\r")
+  expect won.contains("Level 26: Mine 26") and won.contains("Perfect")
+  expect won.lines()[0] == "Frogs and the Rubbed Rod    {" ·".repeat(25)} ★"
+  expect player.press("\r").contains("Level 1: First Hop")
+  expect player.press("n".repeat(14)).contains("Level 15: Mine 15")
+}
+
+test "a title of wide characters is shown in full" {
+  var progress = Progress.new()
+  progress.add(samples.far_pad("蛙".repeat(24)))
+  var player = Player { app: App.resume(progress) }
+  expect player.press("").contains("蛙".repeat(24))
 }
