@@ -5,6 +5,7 @@ import ./levels
 import ./progress { Progress }
 import ./solver
 import ./turn { Move, Turn }
+import ./workshop { Workshop }
 
 // A turn that's being acted out on the screen. The game already has its outcome, so `wiped` keeps
 // the charge that its rub wiped off the rod.
@@ -14,6 +15,9 @@ pub data Playback { turn: Turn, wiped: Int, hops_shown: Size } where hops_shown 
 const reaction_time = 500ms
 
 pub type Hint = lined_up(rubs_needed: Size) | hopeless
+
+// What the player has to answer before anything else.
+pub type Question = discard_edits | quit_with_edits
 
 pub type App {
   pub readonly progress: Progress,
@@ -25,6 +29,9 @@ pub type App {
   hopping_ended_at: Duration? = none,
   pub readonly hint: Hint? = none,
   pub is_showing_rules: Bool = false,
+  // While this is open the game waits, and the draft is a copy of its level.
+  pub workshop: Workshop? = none,
+  pub question: Question? = none,
 }
   // The game is of the level that's open, so a win can't be noted for another puzzle.
   claim @game.level == @progress.current()
@@ -147,4 +154,20 @@ pub fn App.restart(edit self) {
   claim @game == Game.new(old @game.level) and @progress == old @progress
 
   @game.restart()
+}
+
+pub fn App.open_workshop(edit self) { @workshop = Workshop.new(@game.level) }
+
+fn App.has_edits(self) -> Bool { @workshop is some(shop) and shop.has_edits() }
+
+pub fn App.leave_workshop(edit self) {
+  claim @game == old @game and @aim == old @aim and @progress == old @progress
+
+  if @has_edits() { @question = :discard_edits } else { @workshop = none }
+}
+
+// Returns true if the program can end at once, and otherwise puts the question to the player.
+pub fn App.ask_to_quit(edit self) -> Bool {
+  if @has_edits() { @question = :quit_with_edits }
+  not @has_edits()
 }

@@ -2,6 +2,7 @@
 import colors { ColorSupport }
 import extra/tui { Color, Frame, Run, Style }
 import ./board { Board, Direction, Square, Surface }
+import ./draft { Draft }
 import ./ink { words }
 import ./level { Level }
 import ./scene { Piece }
@@ -43,16 +44,37 @@ pub type Picture {
 
 // Starts a picture with the bare table and the pads.
 pub fn Picture.new(level: Level, line_of_force: Square?, palette: ColorSupport) -> Picture {
-  size = (level.board.columns * square_width, level.board.rows * square_height)
-  var picture = Picture { frame: Frame.new(size), board: level.board, line_of_force, palette }
-  for square in level.board.squares() {
-    surface = level.board.surface(square)
+  var picture = Picture.of_table(level.board, line_of_force, palette)
+  for frog, pad in level.pads { picture.draw_pad(frog, pad) }
+  picture
+}
+
+pub fn Picture.of_draft(shown: Draft, cursor: Square, palette: ColorSupport) -> Picture {
+  var picture = Picture.of_table(shown.board, none, palette)
+  for letter, pad in shown.pads {
+    if pad is some(square) { picture.draw_pad(letter, square) }
+  }
+
+  for letter, frog in shown.frogs {
+    if frog is some(piece) {
+      picture.draw_frog(letter, piece, shown.pads[letter] == piece.square)
+    }
+  }
+
+  picture.draw_cursor(cursor, has_room: true)
+  picture
+}
+
+fn Picture.of_table(board: Board, line_of_force: Square?, palette: ColorSupport) -> Picture {
+  size = (board.columns * square_width, board.rows * square_height)
+  var picture = Picture { frame: Frame.new(size), board, line_of_force, palette }
+  for square in board.squares() {
+    surface = board.surface(square)
     for row, line in texture(surface) {
       picture.put(square, (0, row), [words(line, Style { color: grain_color(surface) })])
     }
   }
 
-  for frog, pad in level.pads { picture.draw_pad(frog, pad) }
   picture
 }
 
@@ -84,8 +106,10 @@ fn Picture.draw_pad(edit self, frog: Size, square: Square) {
   leaf = Style { color: :numbered(35) }
   letter = words(ink.frog_name(frog).text.lower_ascii(), ink.frog_style(frog))
   @put(square, (0, 0), [words("╭", leaf), letter, words("────╮", leaf)])
-  @put(square, (0, 1), [words("│ pad │", leaf)])
   @put(square, (0, 2), [words("╰─────╯", leaf)])
+
+  // In a draft a pad can be on any surface, which is left showing so that the fault can be seen.
+  if @board.surface(square) == :wood { @put(square, (0, 1), [words("│ pad │", leaf)]) }
 }
 
 // A frog's name and charge between two brackets, as in (A+2).
@@ -96,13 +120,14 @@ fn badge(frog: Size, charge: Int, open: Str, close: Str) -> List<Run> {
 }
 
 pub fn Picture.draw_frogs(edit self, frogs: [Piece], pads: [Square]) {
-  for at, frog in frogs {
-    style = ink.frog_style(at)
-    eyes = if frog.square == pads[at] { "^‿^" } else { "@_@" }
-    @put(frog.square, (2, 0), [words(eyes, style)])
-    @put(frog.square, (1, 1), badge(at, frog.charge, "(", ")"))
-    @put(frog.square, (1, 2), [words("_/ \\_", style)])
-  }
+  for at, frog in frogs { @draw_frog(at, frog, is_home: frog.square == pads[at]) }
+}
+
+fn Picture.draw_frog(edit self, at: Size, frog: Piece, is_home: Bool) {
+  style = ink.frog_style(at)
+  @put(frog.square, (2, 0), [words(if is_home { "^‿^" } else { "@_@" }, style)])
+  @put(frog.square, (1, 1), badge(at, frog.charge, "(", ")"))
+  @put(frog.square, (1, 2), [words("_/ \\_", style)])
 }
 
 pub fn Picture.draw_rod(edit self, rod: Piece) {

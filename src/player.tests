@@ -15,7 +15,7 @@ pub fn Player.look(edit self) -> Frame {
 
 // Returns the text on the screen right after these keys are typed.
 pub fn Player.tap(edit self, keys: Str) -> Text {
-  @session.send_keys(keys)
+  @session.send_keys(keys, uses_alt: false)
   @look().text()
 }
 
@@ -48,4 +48,11 @@ pub fn Player.keys_for(self, move: Move) -> Text {
     + "d".repeat(move.square.column)
     + "s".repeat(move.square.row)
     + "\t".repeat((wanted - held).floor_mod(cloths.size))
+}
+
+pub const escape = "\x1b"
+
+// Returns the keys that take the workshop's cursor to a square, counted from 1.
+pub fn go_to(column: Int, row: Int) -> Text {
+  "\x1b[A\x1b[D".repeat(6) + "\x1b[C".repeat(column - 1) + "\x1b[B".repeat(row - 1)
 }

@@ -2,8 +2,9 @@
 import colors { ColorSupport }
 import extra/term_ui as ui
 import extra/tui { Event, Key, Run, Style }
-import ./app { App, Hint, Playback }
-import ./board { Direction }
+import ./app { App, Hint, Playback, Question }
+import ./board { Direction, Surface }
+import ./draft { Draft }
 import ./game { Refusal }
 import ./hop_list
 import ./ink { words }
@@ -11,7 +12,10 @@ import ./level { Level }
 import ./picture { Picture }
 import ./rules_page
 import ./scene { Piece }
-import ./turn { Turn }
+import ./turn { Cloth, Turn }
+import ./workshop { Workshop }
+
+part workshop_view
 
 const least_columns = 80
 const least_rows = 24
@@ -43,10 +47,12 @@ table explain(refusal: Refusal) -> Str {
 // This runs again after every key or timer, so it changes the state only inside a handler.
 pub fn show(edit app: App, palette: ColorSupport) {
   ui.with_size((columns, rows) => {
-    if columns < least_columns or rows < least_rows {
-      too_small()
-    } else if app.is_showing_rules {
+    if columns < least_columns or rows < least_rows { return too_small(edit app) }
+    take_answer(edit app)
+    if app.is_showing_rules {
       rules_screen(edit app)
+    } else if app.workshop is not none {
+      workshop_screen(edit app, palette)
     } else {
       play_screen(edit app, palette)
     }
@@ -54,12 +60,40 @@ pub fn show(edit app: App, palette: ColorSupport) {
 }
 
 // The game waits, since a preview that's cut off would hide some hops.
-fn too_small() {
+fn too_small(edit app: App) {
+  if app.question == :quit_with_edits {
+    take_answer(edit app)
+    return ui.text(wording(:quit_with_edits), style: ink.warning)
+  }
+
   ui.text(
     "The frogs need a window of {least_columns} by {least_rows}. Enlarge it, or press q to quit."
   )
-  if ui.is_pressed(:char('q')) { ui.quit() }
+  if ui.is_pressed(:char('q')) and app.ask_to_quit() { ui.quit() }
 }
+
+table wording(question: Question) -> Str {
+  :discard_edits   => "Leave and lose your edits? Press y if so, or any other key to stay."
+  :quit_with_edits => "Quit and lose your edits? Press y if so, or any other key to stay."
+}
+
+// While a question is open, the next key answers it and does nothing else.
+fn take_answer(edit app: App) {
+  on_any_key(event => {
+    if is_for_the_terminal(event) { return false }
+    match (app.question.take(), event) {
+      (none, _) => return false
+      (some(:discard_edits), :key(:char('y'), :plain)) => app.workshop = none
+      (some(:quit_with_edits), :key(:char('y'), :plain)) => ui.quit()
+      else => {}
+    }
+
+    true
+  })
+}
+
+// Ctrl-C and Ctrl-Z have to get through.
+fn is_for_the_terminal(event: Event) -> Bool { event is :key(:char('c' | 'z'), :ctrl) }
 
 // `intercept_keys` alone would miss a key that has no name, such as the keypad's 5.
 fn on_any_key(handler: fn(Event) -> Bool) {
@@ -68,11 +102,7 @@ fn on_any_key(handler: fn(Event) -> Bool) {
 }
 
 fn rules_screen(edit app: App) {
-  // Ctrl-C and Ctrl-Z have to get through.
-  on_any_key(
-    event => event is not :key(:char('c' | 'z'), :ctrl)
-      and replace(edit app.is_showing_rules, false)
-  )
+  on_any_key(event => not is_for_the_terminal(event) and replace(edit app.is_showing_rules, false))
   ui.panel("How to play", width: :fixed(least_columns), padding: (1, 0), () => rules_page.show())
 }
 
@@ -88,7 +118,7 @@ fn play_screen(edit app: App, palette: ColorSupport) {
 
   supplies(app)
   status(app)
-  ui.label("Arrows move the rod   Tab cloth   Enter set it down", style: ink.quiet)
+  ui.label("Arrows move the rod   Tab cloth   Enter set it down   e workshop", style: ink.quiet)
   ui.label(
     "u undo   r restart   h hint   n/p next/previous level   ? rules   q quit",
     style: ink.quiet,
@@ -132,6 +162,7 @@ fn handle_keys(edit app: App) {
   if ui.is_pressed(:char('?')) { app.is_showing_rules = true }
   if ui.is_pressed(:char('n')) { app.change_level(1) }
   if ui.is_pressed(:char('p')) { app.change_level(-1) }
+  if ui.is_pressed(:char('e')) { app.open_workshop() }
   if ui.is_pressed(:char('q')) { ui.quit() }
 }
 
@@ -168,6 +199,10 @@ fn tabletop(app: App, palette: ColorSupport) {
     aiming_picture(app, palette)
   }
 
+  table_panel(title, drawn)
+}
+
+fn table_panel(title: Str, drawn: Picture) {
   ui.panel(title, width: :fixed(table_width), () => ui.canvas((edit frame) => {
     left = max(frame.columns - drawn.frame.columns, 0) / 2
     top = max(frame.rows - drawn.frame.rows, 0) / 2
@@ -237,21 +272,23 @@ fn supplies(app: App) {
   puzzle = app.game.level
   var cloths: List<Run> = [words("Rub with ")]
   for cloth in puzzle.cloths {
-    label = "{cloth.name} {ink.charge(cloth.charge).text}"
-    style = ink.charge_style(cloth.charge)
-    cloths.push(
-      if cloth == app.aim.cloth {
-        words("[{label}]", Style { ..style, reverse: true })
-      } else {
-        words(" {label} ", style)
-      }
-    )
+    cloths.push(cloth_label(cloth, is_chosen: cloth == app.aim.cloth))
   }
 
   ui.row(() => {
     ui.styled_text(cloths, wraps: false, width: :fill)
     ui.label("Par {puzzle.par}   Rubs left: {app.game.rubs_left()} of {puzzle.rubs}")
   })
+}
+
+fn cloth_label(cloth: Cloth, is_chosen: Bool) -> Run {
+  label = "{cloth.name} {ink.charge(cloth.charge).text}"
+  style = ink.charge_style(cloth.charge)
+  if is_chosen {
+    words("[{label}]", Style { ..style, reverse: true })
+  } else {
+    words(" {label} ", style)
+  }
 }
 
 fn status(app: App) {

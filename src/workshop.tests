@@ -1,0 +1,130 @@
+// Works the workshop from the keyboard, and reads the draft back from the screen.
+import random
+import ./app { App }
+import ./player { Player, escape, go_to }
+import ./samples { square }
+import ./sight { Badge, Sight, Tile }
+
+fn Player.draft(self) -> Draft { @app.workshop?.draft else panic("the workshop is closed") }
+
+fn Player.tile(edit self, column: Int, row: Int) -> Tile {
+  Sight.new(@look(), @draft().board).tile(square(column, row))
+}
+
+test "the draft is the level as it starts, and Esc returns to the game as it was left" {
+  var player = Player { app: App.new(2) }
+  before = player.press("ddd\t\r")
+  _ = player.tap("e")
+  expect player.tile(4, 3).frog == Badge { frog: 0, charge: 1 }
+  _ = player.tap("{go_to(2, 2)}g")
+  expect player.tile(2, 2).surface == :glass
+  expect player.tap(escape).contains("Leave and lose your edits?")
+  expect player.tap("y") == before and before.contains("Rubs left: 1 of 2")
+  expect player.tap("u").contains("Rubs left: 2 of 2")
+}
+
+test "each key makes its edit" {
+  var player = Player {}
+  expect player.tap("e>>]]<[").contains("The table is 6 by 4.")
+  _ = player.tap("f{go_to(2, 1)}g{go_to(3, 1)}t{go_to(4, 1)}tw")
+  expect [1, 2, 3, 4].map(column => player.tile(column, 1).surface) == [:foil, :glass, :tray, :wood]
+  expect player.tap("{go_to(6, 4)}D++-+cb").contains("row 4: wood, frog D, B's pad, C's pad.")
+  expect player.tile(6, 4)
+    == Tile { surface: :wood, pad: 2, frog: Badge { frog: 3, charge: 2 }, cursor: :white }
+
+  expect player.tap("Dcb").contains("row 4: wood.")
+  cloths = player.tap("165").lines()[20].words().list().join(" ")
+  expect cloths == "Cloths 1[fur -3] 2 wool -2 3 felt -1 4 cotton +1 5 silk +2 6[vinyl +3]"
+}
+
+test "an edit past a limit says why, until the next key" {
+  (keys, reason) = each(
+    (">>>", "3 by 3 to 7 by 5"),
+    ("[", "3 by 3 to 7 by 5"),
+    ("5", "one to three cloths"),
+    ("123", "one to three cloths"),
+    ("B----", "-3 to +3"),
+    ("+", "no frog here"),
+    ("BC", "can't share a square"),
+  )
+  var player = Player {}
+  expect player.tap("e{keys}").contains(reason)
+  expect not player.tap("x").contains(reason)
+}
+
+test "a title takes any letters, and one that's refused can be mended" {
+  var player = Player {}
+  expect player.tap("en\r").contains("1 to 24 printable")
+  expect player.tap("quA? 1é{"x".repeat(18)}\r").contains("1 to 24 printable")
+  expect player.tap("\x7f\r").lines()[3].contains("quA? 1é{"x".repeat(17)} ")
+  expect player.tap("nOther{escape}").lines()[3].contains("quA?")
+  expect player.tap("u").lines()[3].contains("First Hop") and not player.session.has_quit()
+}
+
+test "Esc and q ask only if edits would be lost" {
+  var player = Player {}
+  before = player.tap("")
+  _ = player.tap("e" + each("", "w", "gu", "gw", go_to(3, 3)))
+  if each(true, false) {
+    expect player.tap(escape) == before
+  } else {
+    _ = player.tap("q")
+    expect player.session.has_quit()
+  }
+}
+
+test "only y gives up the edits, and another key does nothing else" {
+  var player = Player {}
+  before = player.tap("eg")
+  asking = each(escape, "q")
+  expect player.tap(asking).contains("lose your edits?")
+  expect player.tap(each("n", "\r", "q", "u", "t", escape, "\x1b[E")) == before
+  expect not player.session.has_quit()
+  after = player.tap("{asking}y")
+  expect if asking == "q" { player.session.has_quit() } else { after.contains("Level 1:") }
+}
+
+test "q asks first in a window that's too small, too" {
+  var player = Player {}
+  _ = player.tap(each("eg", "enHalf a tit"))
+  player.session.resize((60, 10))
+  expect player.tap("q").contains("lose your edits?")
+  expect player.tap("n").contains("80 by 24") and not player.session.has_quit()
+  _ = player.tap("q")
+  player.session.resize(each((60, 10), (80, 24)))
+  expect player.tap("").contains("lose your edits?")
+  _ = player.tap("y")
+  expect player.session.has_quit()
+}
+
+test "the screen shows the draft after any edits, and undo goes back through each" (seed: u64) {
+  var rng = random.new(seed)
+  var player = Player { app: App.new(rng.below(14)) }
+  _ = player.tap("e")
+  var drafts: List<Draft> = [player.draft()]
+  keys = "wfgtABCDabcd++--123456<>[]".char_list().map(key => "{key}") + ["nNew\r"]
+  for _ in 0..25 {
+    arrows = List.filled_by(3, _ => "\x1b[{"ABCD".char_list()[rng.below(4)]}").join("")
+    expect not player.tap(arrows + keys[rng.below(keys.size)]).contains("…")
+    shown = player.draft()
+    if drafts.last() != shown { drafts.push(shown) }
+
+    seen = Sight.new(player.look(), shown.board)
+    expect shown.board.squares().count(place => seen.tile(place).cursor is not none) == 1
+    for place in shown.board.squares() {
+      tile = seen.tile(place)
+      frog = shown.frog_on(place)
+      expect tile.frog?.frog == frog
+      expect tile.frog?.charge == frog.map(letter => shown.frogs[letter]?.charge else 99)
+      expect tile.pad == shown.pads.find_last_where(pad => pad == place)
+      expect tile.surface == shown.board.surface(place)
+    }
+  }
+
+  for earlier in reverse drafts {
+    expect player.draft() == earlier
+    _ = player.tap("u")
+  }
+
+  expect player.draft() == drafts[0]
+}

@@ -1,0 +1,133 @@
+// What the workshop shows, and what each key does there.
+part of view
+
+table surface_key(surface: Surface) -> Char {
+  :wood  => 'w'
+  :foil  => 'f'
+  :glass => 'g'
+  :tray  => 't'
+}
+
+// Each key, with the columns and the rows that it adds.
+const size_keys: [(Char, Int, Int); 4] = [('<', -1, 0), ('>', 1, 0), ('[', 0, -1), (']', 0, 1)]
+
+const workshop_keys: [(Str, Str); 11] = [
+  ("Arrows", "move the cursor"),
+  ("w f g t", "lay wood, foil, glass or tray"),
+  ("A B C D", "put that frog here"),
+  ("a b c d", "put that pad here"),
+  ("", "(again to remove)"),
+  ("+ -", "this frog's charge"),
+  ("1 to 6", "cloth on or off"),
+  ("< >", "narrower, wider"),
+  ("[ ]", "shorter, taller"),
+  ("n", "type a new title"),
+  ("u", "undo an edit"),
+]
+
+fn workshop_screen(edit app: App, palette: ColorSupport) {
+  edit shop = app.workshop else return
+
+  // A notice is shown until the next key.
+  ui.intercept_keys(_ => {
+    shop.notice = none
+    false
+  })
+
+  ui.label("Workshop, on a copy of level {app.progress.level_index + 1}", style: ink.good)
+  ui.column(height: :fixed(2), () => ui.text(describe_cursor(shop)))
+  ui.row(height: :fixed(table_height), () => {
+    table_panel(shop.draft.title, Picture.of_draft(shop.draft, shop.cursor, palette))
+    ui.panel(
+      "Keys",
+      width: :fill,
+      () => for (keys, job) in workshop_keys {
+        ui.row(() => {
+          ui.label(keys, style: ink.good, width: :fixed(9))
+          ui.text(job, width: :fill)
+        })
+      },
+    )
+  })
+
+  cloth_choices(shop.draft)
+  if shop.typed_title is not none and app.question is none { return title_field(edit shop) }
+
+  ui.column(height: :fixed(2), () => {
+    ui.text(app.question.map(asked => wording(asked)) else shop.notice else "", style: ink.warning)
+  })
+
+  ui.label("Esc back to the game   ? rules   q quit", style: ink.quiet)
+  handle_edit_keys(edit shop)
+  if ui.is_pressed(:escape) { app.leave_workshop() }
+  if ui.is_pressed(:char('?')) { app.is_showing_rules = true }
+  if ui.is_pressed(:char('q')) and app.ask_to_quit() { ui.quit() }
+}
+
+fn handle_edit_keys(edit shop: Workshop) {
+  for direction in Direction.all {
+    if ui.is_pressed(steering_keys(direction).0) { shop.move_cursor(direction) }
+  }
+
+  here = shop.cursor
+  for surface in Surface.all {
+    if ui.is_pressed(:char(surface_key(surface))) { shop.apply(:lay(here, surface)) }
+  }
+
+  for letter, name in draft.letters {
+    if ui.is_pressed(:char(Char(name[0]))) { shop.apply(:toggle_frog(letter, here)) }
+    if ui.is_pressed(:char(Char(name[0].lower_ascii()))) { shop.apply(:toggle_pad(letter, here)) }
+  }
+
+  if ui.is_pressed(:char('+')) { shop.apply(:add_charge(here, 1)) }
+  if ui.is_pressed(:char('-')) { shop.apply(:add_charge(here, -1)) }
+  for at, cloth in Cloth.all {
+    if not ui.is_pressed(:char(Char('1' + u8(at)))) { continue }
+    others = shop.draft.cloths.filter(other => other != cloth)
+    shop.apply(:choose_cloths(if shop.draft.cloths.has(cloth) { others } else { others + [cloth] }))
+  }
+
+  for (key, columns, rows) in size_keys {
+    if not ui.is_pressed(:char(key)) { continue }
+    shop.apply(:resize(shop.draft.board.columns + columns, shop.draft.board.rows + rows))
+  }
+
+  if ui.is_pressed(:char('n')) { shop.typed_title = "" }
+  if ui.is_pressed(:char('u')) or is_backspace_pressed() { shop.undo() }
+}
+
+// One piece can hide another, or the surface, so this says all that's on the square.
+fn describe_cursor(shop: Workshop) -> Text {
+  (board, here) = (shop.draft.board, shop.cursor)
+  var things: List<Text> = [board.surface(here).name]
+  if shop.draft.frog_on(here) is some(letter) { things.push("frog {draft.letters[letter]}") }
+  for letter, pad in shop.draft.pads {
+    if pad == here { things.push("{draft.letters[letter]}'s pad") }
+  }
+
+  "The table is {board.columns} by {board.rows}. "
+    + "Column {here.column + 1}, row {here.row + 1}: {things.join(", ")}."
+}
+
+fn cloth_choices(shown: Draft) {
+  var runs: List<Run> = [words("Cloths ")]
+  for at, cloth in Cloth.all {
+    runs.append([words(" {at + 1}"), cloth_label(cloth, is_chosen: shown.cloths.has(cloth))])
+  }
+
+  ui.styled_text(runs, wraps: false)
+}
+
+fn title_field(edit shop: Workshop) {
+  edit typed = shop.typed_title else return
+  var is_finished = false
+  ui.row(() => {
+    ui.label("New title: ")
+    is_finished = ui.text_input("title", edit typed)
+  })
+
+  ui.label(shop.notice else "", style: ink.warning)
+  ui.label("Enter use this title   Esc keep the old one", style: ink.quiet)
+  if is_finished { shop.finish_title() }
+  if ui.is_pressed(:escape) { shop.typed_title = none }
+}
