@@ -1,8 +1,10 @@
 // The state of the interface, and what the player can do to it. It knows nothing about the screen.
 import ./board { Direction, Square }
 import ./game { Game }
+import ./inspection
+import ./level { Level }
 import ./levels
-import ./progress { Progress }
+import ./progress { Progress, no_room_message }
 import ./solver
 import ./turn { Move, Turn }
 import ./workshop { Workshop }
@@ -17,7 +19,7 @@ const reaction_time = 500ms
 pub type Hint = lined_up(rubs_needed: Size) | hopeless
 
 // What the player has to answer before anything else.
-pub type Question = discard_edits | quit_with_edits
+pub type Question = discard_edits | quit_with_edits | replace_or_add(Level) | delete_level
 
 pub type App {
   pub readonly progress: Progress,
@@ -156,7 +158,13 @@ pub fn App.restart(edit self) {
   @game.restart()
 }
 
-pub fn App.open_workshop(edit self) { @workshop = Workshop.new(@game.level) }
+pub fn App.open_workshop(edit self) {
+  var shop = Workshop.new(@game.level)
+
+  // It's better to learn this before the work than after it.
+  if @progress.is_full() and not @progress.is_on_own_level() { shop.notice = no_room_message }
+  @workshop = shop
+}
 
 fn App.has_edits(self) -> Bool { @workshop is some(shop) and shop.has_edits() }
 
@@ -170,4 +178,43 @@ pub fn App.leave_workshop(edit self) {
 pub fn App.ask_to_quit(edit self) -> Bool {
   if @has_edits() { @question = :quit_with_edits }
   not @has_edits()
+}
+
+// Checks the draft. If it passes it's added, or the player is asked whether it replaces their
+// level.
+pub fn App.keep_draft(edit self) {
+  edit shop = @workshop else return
+  kept = inspection.inspect(shop.draft) catch fault {
+    shop.notice = "Not kept. {fault.reason()}"
+    return
+  }
+
+  if @progress.is_on_own_level() { @question = :replace_or_add(kept) } else { @add_level(kept) }
+}
+
+pub fn App.add_level(edit self, take kept: Level) {
+  // With no room for it, the draft stays.
+  claim if old @progress.is_full() {
+    @progress == old @progress and @workshop?.draft == old @workshop?.draft
+  }
+
+  var progress = @progress
+  progress.add(kept) catch _ {
+    if edit @workshop is some(shop) { shop.notice = "Not kept. {no_room_message}" }
+    return
+  }
+
+  self = App.resume(progress)
+}
+
+pub fn App.replace_level(edit self, take kept: Level) {
+  var progress = @progress
+  progress.replace(kept)
+  self = App.resume(progress)
+}
+
+pub fn App.delete_level(edit self) {
+  var progress = @progress
+  progress.delete()
+  self = App.resume(progress)
 }

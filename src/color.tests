@@ -131,3 +131,12 @@ test "all text stands out from its background, on every level and kind of termin
   expect shown.any(run => run.text.contains("Perfect"))
   expect shown.filter(run => not run.text.is_blank() and not is_legible(run.style)) == []
 }
+
+test "all text in the workshop stands out too, even a pad that isn't on wood" {
+  (name, value) = each(("TERM", "xterm"), ("TERM", "xterm-256color"), ("COLORTERM", "truecolor"))
+  Env.vars["TERM"] = "xterm"
+  Env.vars[name] = value
+  shown = runs_shown("peafgtbfgtcfgtdfgtA+--fgt\rnTitle\rqy").keys()
+  expect shown.any(run => run.text.contains("Not kept"))
+  expect shown.filter(run => not run.text.is_blank() and not is_legible(run.style)) == []
+}

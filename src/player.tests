@@ -56,3 +56,10 @@ pub const escape = "\x1b"
 pub fn go_to(column: Int, row: Int) -> Text {
   "\x1b[A\x1b[D".repeat(6) + "\x1b[C".repeat(column - 1) + "\x1b[B".repeat(row - 1)
 }
+
+// From level 1, these keys build "Far Pad" and keep it, and then win it in its par.
+pub const build_far_pad = "e{go_to(5, 2)}anFar Pad\r\r"
+pub const win_far_pad = ["sdddd\r", "aaaa\r"]
+
+// From level 1, these make a table of 7 by 5 with only cotton.
+pub const widen = "e>>]]45"

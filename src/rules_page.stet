@@ -2,7 +2,7 @@
 import extra/term_ui as ui
 import ./ink
 
-const rules: [(Str, Str); 8] = [
+const rules: [(Str, Str); 9] = [
   ("Goal", "Get every frog onto the pad with its letter before the rubs run out."),
   (
     "Rod",
@@ -24,6 +24,11 @@ const rules: [(Str, Str); 8] = [
   ("/ /", "Glass insulates. Whatever is on it touches nothing."),
   ("###", "The tray grounds everything that's joined to it."),
   ("[A+1]", "In the preview, where a frog will end up and with what charge."),
+  (
+    "Build",
+    "Press e for the workshop, where you edit a copy of the level. If it can be won in four rubs "
+      + "you can keep it, as one of twelve of your own. Press x on one of those to delete it.",
+  ),
 ]
 
 pub fn show() {

@@ -7,6 +7,8 @@ import ./game { Game }
 import ./level { Level }
 import ./levels
 import ./player { Player }
+import ./progress { Progress }
+import ./samples
 import ./scene { Piece, Scene }
 import ./sight { Arrow, Badge, Sight, Tile }
 import ./solver
@@ -85,10 +87,14 @@ fn hop_words(before: Scene, hop: Hop) -> Text {
 fn panel_words(earlier: [Turn], told: Turn, hop_count: Size) -> Text {
   grounded = told.hops.sum(hop => if hop.touch is :grounded(charge) { charge } else { 0 })
   total = told.start.frogs.sum(frog => frog.charge) + told.move.cloth.charge - grounded
-  var words = List.filled_by(hop_count, at => hop_words(told.scene(at), told.hops[at]))
-  if earlier.last() is some(before) and before.end().rod.charge != 0 {
-    words.push("Wiped off the rod {signed(before.end().rod.charge)}")
-  }
+  wiped = earlier.last()?.end().rod.charge else 0
+  var words = List.filled_by(told.hops.size, at => hop_words(told.scene(at), told.hops[at]))
+
+  // The panel is 27 by 15. A list that wouldn't fit it leaves out a word.
+  rows = words.sum(line => line.char_count().ceil_div(27)) + if wiped == 0 { 1 } else { 2 }
+  if rows > 15 { words = words.map(line => line.replace("pool ", "")) }
+  words.truncate(hop_count)
+  if wiped != 0 { words.push("Wiped off the rod {signed(wiped)}") }
 
   words.push("Total {signed(total)}")
   words.join(" ") + if grounded == 0 { "" } else { ", grounded {signed(grounded)}" }
@@ -252,8 +258,25 @@ test "the screen is true for every mix of hops that can enter one square" {
 type LevelIndex = Size where it < levels.all.size
 
 test "the screen is true all through any game" (index: LevelIndex, seed: u64) {
-  var player = Player { app: App.new(index) }, rng = random.new(seed)
-  moves = every_move(levels.all[index])
+  var rng = random.new(seed)
+  check_random_game(App.new(index), edit rng)
+}
+
+test "the screen is true all through any game of a level of my own, and the hints win it" (
+  seed: u64,
+) {
+  var rng = random.new(seed), progress = Progress.new()
+  progress.add(samples.random_level(edit rng))
+  check_random_game(App.resume(progress), edit rng)
+
+  var player = Player { app: App.resume(progress) }
+  for _ in 0..progress.current().par { expect not player.press("h\r").contains("…") }
+  expect player.press("").contains("Perfect")
+}
+
+fn check_random_game(take app: App, edit rng: random.Rng) {
+  moves = every_move(app.game.level)
+  var player = Player { app }
   for _ in 0..12 {
     if player.app.game.is_won() or rng.below(6) == 0 { _ = player.press("u") }
     check_move(edit player, moves[rng.below(moves.size)])

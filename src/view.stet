@@ -72,19 +72,26 @@ fn too_small(edit app: App) {
   if ui.is_pressed(:char('q')) and app.ask_to_quit() { ui.quit() }
 }
 
-table wording(question: Question) -> Str {
-  :discard_edits   => "Leave and lose your edits? Press y if so, or any other key to stay."
-  :quit_with_edits => "Quit and lose your edits? Press y if so, or any other key to stay."
+table wording(question: Question) -> Text {
+  :discard_edits     => "Leave and lose your edits? Press y if so, or any other key to stay."
+  :quit_with_edits   => "Quit and lose your edits? Press y if so, or any other key to stay."
+  :delete_level      => "Delete this level for good? Press y if so, or any other key to keep it."
+  :replace_or_add(_) => "It passes. Press r to replace the level that it was copied from, "
+    + "a to add it as a new one, or any other key to go on editing."
 }
 
 // While a question is open, the next key answers it and does nothing else.
 fn take_answer(edit app: App) {
   on_any_key(event => {
     if is_for_the_terminal(event) { return false }
-    match (app.question.take(), event) {
-      (none, _) => return false
-      (some(:discard_edits), :key(:char('y'), :plain)) => app.workshop = none
-      (some(:quit_with_edits), :key(:char('y'), :plain)) => ui.quit()
+    question = app.question.take() else return false
+    :key(:char(answer), :plain) = event else return true
+    match (question, answer) {
+      (:discard_edits, 'y') => app.workshop = none
+      (:quit_with_edits, 'y') => ui.quit()
+      (:delete_level, 'y') => app.delete_level()
+      (:replace_or_add(kept), 'r') => app.replace_level(kept)
+      (:replace_or_add(kept), 'a') => app.add_level(kept)
       else => {}
     }
 
@@ -118,7 +125,11 @@ fn play_screen(edit app: App, palette: ColorSupport) {
 
   supplies(app)
   status(app)
-  ui.label("Arrows move the rod   Tab cloth   Enter set it down   e workshop", style: ink.quiet)
+  delete = if app.progress.is_on_own_level() { "   x delete" } else { "" }
+  ui.label(
+    "Arrows move the rod   Tab cloth   Enter set it down   e workshop{delete}",
+    style: ink.quiet,
+  )
   ui.label(
     "u undo   r restart   h hint   n/p next/previous level   ? rules   q quit",
     style: ink.quiet,
@@ -163,6 +174,7 @@ fn handle_keys(edit app: App) {
   if ui.is_pressed(:char('n')) { app.change_level(1) }
   if ui.is_pressed(:char('p')) { app.change_level(-1) }
   if ui.is_pressed(:char('e')) { app.open_workshop() }
+  if app.progress.is_on_own_level() and ui.is_pressed(:char('x')) { app.question = :delete_level }
   if ui.is_pressed(:char('q')) { ui.quit() }
 }
 
@@ -292,6 +304,7 @@ fn cloth_label(cloth: Cloth, is_chosen: Bool) -> Run {
 }
 
 fn status(app: App) {
+  if app.question is some(asked) { return ui.label(wording(asked), style: ink.warning) }
   if app.playback is not none {
     return ui.label("Hop, hop... Press Enter to skip.", style: ink.quiet)
   }

@@ -570,3 +570,10 @@ test "a title of wide characters is shown in full" {
   var player = Player { app: App.resume(progress) }
   expect player.press("").contains("蛙".repeat(24))
 }
+
+test "the page of rules tells of the workshop, and opens from there too" {
+  var player = Player {}
+  before = player.press(each("", "eg"))
+  expect prose(player.press("?")).contains("Press e for the workshop")
+  expect player.press("q") == before
+}

@@ -57,8 +57,9 @@ fn workshop_screen(edit app: App, palette: ColorSupport) {
     ui.text(app.question.map(asked => wording(asked)) else shop.notice else "", style: ink.warning)
   })
 
-  ui.label("Esc back to the game   ? rules   q quit", style: ink.quiet)
+  ui.label("Enter check it and keep it   Esc back to the game   ? rules   q quit", style: ink.quiet)
   handle_edit_keys(edit shop)
+  if ui.is_pressed(:enter) { app.keep_draft() }
   if ui.is_pressed(:escape) { app.leave_workshop() }
   if ui.is_pressed(:char('?')) { app.is_showing_rules = true }
   if ui.is_pressed(:char('q')) and app.ask_to_quit() { ui.quit() }
