@@ -40,6 +40,11 @@ pub type Edit =
   | choose_cloths(List<Cloth>)
   | rename(Text)
 
+pub fn Draft.blank() -> Draft {
+  board = Board.new("...\n...\n...")
+  Draft { title: "Untitled", board, frogs: [none; 4], pads: [none; 4], cloths: [:silk] }
+}
+
 pub fn Draft.of(level: Level) -> Draft {
   var frogs: [Piece?; 4] = [none; 4], pads: [Square?; 4] = [none; 4]
   for at, frog in level.frogs { (frogs[at], pads[at]) = (frog, level.pads[at]) }

@@ -1,0 +1,137 @@
+// A level as plain text, as it's written in the file and passed between friends.
+import ./board { Square, Surface }
+import ./draft { Draft, Edit, Letter, letters }
+import ./inspection
+import ./level { Level }
+import ./turn { Cloth }
+
+// A line of the file that isn't blank, without the space around it. Lines count from 1.
+pub data Line { number: Int, text: Text }
+
+// What's wrong with the file. The reason never quotes it, since it could hold anything.
+pub data Damage { line_number: Int, reason: Text }
+
+pub fn Line.damage(self, reason: Str) -> Damage { Damage { line_number: @number, reason } }
+
+pub fn Line.words(self) -> List<Str> { @text.words().list() }
+
+pub fn Line.is_a(self, keyword: Str) -> Bool { @text.words().first() == keyword }
+
+// Splits a line that ends with a title into the words before it and the title. A title runs from
+// the first quote to the last, so it can hold any character.
+pub fn Line.words_and_title(self) -> (List<Str>, Str?) {
+  (before, rest) = @text.cut('"')
+  if rest?.strip_suffix("\"") is some(title) {
+    (before.words().list(), title)
+  } else {
+    (@words(), none)
+  }
+}
+
+pub fn write(level: Level) -> Text { "level \"{level.title}\"\n{write_puzzle(level)}" }
+
+// Files hold a hash of this text for each win, so any change to it would lose those wins.
+pub fn write_puzzle(level: Level) -> Text {
+  var text = ""
+  for row in level.board.squares().chunks(level.board.columns) {
+    text.add("row {row.map(square => "{level.board.surface(square).symbol}").join("")}\n")
+  }
+
+  text.add("cloths {level.cloths.map(cloth => cloth.name).join(" ")}\n")
+  for at, frog in level.frogs {
+    sign = if frog.charge > 0 { "+" } else { "" }
+    text.add("frog {letters[at]} at {place(frog.square)} charge {sign}{frog.charge}\n")
+    text.add("pad {letters[at]} at {place(level.pads[at])}\n")
+  }
+
+  text
+}
+
+fn place(square: Square) -> Text { "{square.column + 1} {square.row + 1}" }
+
+// Builds the level with the workshop's own edits, and puts it through the workshop's checks. The
+// first line is the one that begins with `level`.
+pub fn read(lines: [Line]) -> Level fails Damage {
+  require lines.size > 0
+
+  (heading, body) = (lines[0], lines[1..])
+  (["level"], some(title)) = heading.words_and_title()
+    else fail heading.damage("A level begins with its title in quotes, as in: level \"Far Pad\"")
+  var built = Draft.blank()
+  apply(edit built, heading, :rename(title))
+  read_table(edit built, heading, body.filter(line => line.is_a("row")))
+  read_cloths(edit built, heading, body.filter(line => line.is_a("cloths")))
+  for line in body {
+    if not line.is_a("row") and not line.is_a("cloths") { read_piece(edit built, line) }
+  }
+
+  inspection.inspect(built) catch fault {
+    fail heading.damage("This level is refused. {fault.reason()}")
+  }
+}
+
+fn apply(edit built: Draft, line: Line, change: Edit) fails Damage {
+  built.apply(change) catch limit { fail line.damage(limit.message) }
+}
+
+fn read_table(edit built: Draft, heading: Line, rows: [Line]) fails Damage {
+  first = rows.first() else fail heading.damage("This level has no rows.")
+  columns = read_row(first).size
+  apply(edit built, first, :resize(columns, rows.size))
+  for row, line in rows {
+    surfaces = read_row(line)
+    if surfaces.size != columns { fail line.damage("This row isn't as long as the first.") }
+    for column, surface in surfaces {
+      apply(edit built, line, :lay(Square { column, row }, surface))
+    }
+  }
+}
+
+fn read_row(line: Line) -> List<Surface> fails Damage {
+  wrong = line.damage("A row has one of . = / # for each square, as in: row ..=/#")
+  [_, symbols] = line.words() else fail wrong
+  symbols.char_list().map(symbol => {
+    Surface.all.first_where(surface => surface.symbol == symbol) else fail wrong
+  })
+}
+
+fn read_cloths(edit built: Draft, heading: Line, lines: [Line]) fails Damage {
+  line = lines.first() else fail heading.damage("This level has no line of cloths.")
+  if lines.size > 1 { fail lines[1].damage("This level already has its cloths.") }
+  cloths = line.words()[1..].map(name => {
+    Cloth.from_name(name)
+      else fail line.damage("The cloths are fur, wool, felt, cotton, silk and vinyl.")
+  })
+
+  apply(edit built, line, :choose_cloths(cloths))
+}
+
+fn read_piece(edit built: Draft, line: Line) fails Damage {
+  match line.words() {
+    ["frog", name, "at", column, row, "charge", charge] => {
+      (letter, square) = (read_letter(line, name), read_square(line, column, row))
+      if built.frogs[letter] is not none { fail line.damage("This level already has frog {name}.") }
+      units = charge.to_int() else fail line.damage("A charge is a whole number.")
+      apply(edit built, line, :toggle_frog(letter, square))
+      apply(edit built, line, :add_charge(square, units))
+    }
+    ["pad", name, "at", column, row] => {
+      letter = read_letter(line, name)
+      if built.pads[letter] is not none { fail line.damage("This level already has {name}'s pad.") }
+      apply(edit built, line, :toggle_pad(letter, read_square(line, column, row)))
+    }
+    ["frog", ..] => fail line.damage("A frog is written as in: frog A at 2 3 charge -1")
+    ["pad", ..] => fail line.damage("A pad is written as in: pad A at 5 2")
+    else => fail line.damage("A level's lines begin with row, cloths, frog or pad.")
+  }
+}
+
+fn read_letter(line: Line, name: Str) -> Letter fails Damage {
+  letters.find(name) else fail line.damage("The frogs are A, B, C and D.")
+}
+
+fn read_square(line: Line, column: Str, row: Str) -> Square fails Damage {
+  (some(across), some(down)) = (column.parse_digits(10), row.parse_digits(10))
+    else fail line.damage("A square is a column and a row, from 1 at the top left.")
+  Square { column: across - 1, row: down - 1 }
+}
