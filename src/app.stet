@@ -34,6 +34,8 @@ pub type App {
   // While this is open the game waits, and the draft is a copy of its level.
   pub workshop: Workshop? = none,
   pub question: Question? = none,
+  // Why the last save failed, if it did.
+  pub save_failure: Text? = none,
 }
   // The game is of the level that's open, so a win can't be noted for another puzzle.
   claim @game.level == @progress.current()
@@ -57,13 +59,17 @@ pub fn App.resume(take progress: Progress) -> App {
   App { game: Game.new(puzzle), progress, aim }
 }
 
+fn App.start_level(edit self, take progress: Progress) {
+  self = App { ..App.resume(progress), save_failure: @save_failure }
+}
+
 // Opens a later level, or an earlier one if `step` is negative. The first follows the last.
 pub fn App.change_level(edit self, step: Int) {
   claim @progress.own == old @progress.own and @progress.bests == old @progress.bests
 
   var progress = @progress
   progress.open((progress.level_index + step).floor_mod(progress.level_count()))
-  self = App.resume(progress)
+  @start_level(progress)
 }
 
 pub fn App.move_rod(edit self, direction: Direction) {
@@ -204,17 +210,17 @@ pub fn App.add_level(edit self, take kept: Level) {
     return
   }
 
-  self = App.resume(progress)
+  @start_level(progress)
 }
 
 pub fn App.replace_level(edit self, take kept: Level) {
   var progress = @progress
   progress.replace(kept)
-  self = App.resume(progress)
+  @start_level(progress)
 }
 
 pub fn App.delete_level(edit self) {
   var progress = @progress
   progress.delete()
-  self = App.resume(progress)
+  @start_level(progress)
 }

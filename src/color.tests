@@ -2,14 +2,21 @@
 // library changes each color to one that the terminal has, so a Session can't show this.
 import colors
 import sockets { FakeSignals }
-import system { FakeEnv, FakeLog, FakeStdin, FakeStdout }
+import system { FakeDisk, FakeEnv, FakeLog, FakeStdin, FakeStdout }
 import unix { FakeTerminal }
 import extra/tui { Color, Run, Style }
 import ./level { Level }
 import ./levels
 import ./main as program
 
-with Env = FakeEnv.new(),
+fn with_home() -> FakeEnv {
+  var env = FakeEnv.new()
+  env.vars["HOME"] = "."
+  env
+}
+
+with Env = with_home(),
+  Fs, Disk, FileInfo, FileControl = FakeDisk.new(),
   Log = FakeLog.new(),
   Signals = FakeSignals.new(),
   Stdin = FakeStdin { input: [], stays_open: true },

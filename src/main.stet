@@ -1,29 +1,49 @@
-// frogs
+// frogs [FILE]
 //
 // Runs the puzzle on the terminal until the player quits.
 import cli
 import io
 import screen_io { ScreenIo }
+import settings
+import system
 import terminal
 import extra/term_ui as ui
 import ./app { App }
+import ./save_file { LockHolder, Locks, SaveFile }
 import ./view
 
 // Frogs and the Rubbed Rod: a static electricity puzzle.
-data Options is cli.Cli {}
+data Options {
+  file: cli.File?,  // where your levels and stars are kept, in place of .frogs in your home folder
+}
+
+Options is cli.Cli { file as "FILE" }
 
 // How long the program has to finish after a signal such as SIGTERM.
 const time_to_stop = 5s
 
+// A game and the file that it's kept in.
+data Sitting { app: App, file: SaveFile }
+
+fn Sitting.save(edit self) {
+  @app.save_failure = none
+  @file.save(@app.progress) catch problem { @app.save_failure = problem.reason }
+}
+
 // Takes over the terminal, runs the view until it ends, and then puts the terminal back.
-fn run_on_screen(edit app: App) -> ui.Ending {
+fn run_on_screen(edit sitting: Sitting) -> ui.Ending {
   palette = terminal.palette(:output)
   (ending, received) = terminal.full_screen(time_to_stop, screen => with ScreenIo = screen.io() {
     ui.run(
-      edit app,
+      edit sitting,
       ui.Options { uses_mouse: false, uses_alt: false, palette },
       (edit draft, edit provider) => with ui.View = edit provider {
-        view.show(edit draft, palette)
+        before = copy draft.app.progress
+        view.show(edit draft.app, palette)
+
+        // A change is saved before it's shown. `ui.hand_over` would drop keys that were typed
+        // ahead.
+        if draft.app.progress != before { draft.save() }
       },
     )
   })
@@ -33,15 +53,31 @@ fn run_on_screen(edit app: App) -> ui.Ending {
   ending
 }
 
-fn main() -> u8 {
-  _ = cli.read<Options>("frogs") catch e { return cli.report(e) }
-  var app = App.new()
-  ending = run_on_screen(edit app) catch e {
+fn report(path: Path, reason: Str) -> u8 {
+  io.report(1, "frogs: {system.unquoted_line("{path.display()}: {reason}")}")
+}
+
+fn play(path: Path) -> u8 {
+  (file, progress) = save_file.open(path) catch problem { return report(path, problem.reason) }
+  var sitting = Sitting { app: App.resume(progress), file }
+  ending = run_on_screen(edit sitting) catch e {
     return io.report(1, "frogs: can't use the terminal: {e}")
   }
+
+  // There won't be a next change to try again with.
+  if sitting.app.save_failure is not none { sitting.save() }
+  if sitting.app.save_failure is some(reason) { _ = report(path, "not saved: {reason}") }
 
   match ending {
     :quit => 0
     :interrupted => 130  // as a shell reports Ctrl-C
   }
+}
+
+fn main() -> u8 {
+  options = cli.read<Options>("frogs") catch e { return cli.report(e) }
+  path = options.file?.path()
+    else settings.path("HOME/.frogs")
+    else return io.report(1, "frogs: HOME isn't set, so name a file to keep the game in")
+  with Locks = LockHolder {} { play(path) }
 }

@@ -1,9 +1,16 @@
 // These tests run the real main on a fake terminal. Time is simulated, so waiting takes no time.
 import sockets { FakeSignals }
-import system { FakeEnv, FakeLog, FakeStdin, FakeStdout }
+import system { FakeDisk, FakeEnv, FakeLog, FakeStdin, FakeStdout }
 import unix { FakeTerminal }
 
-with Env = FakeEnv.new(),
+fn with_home() -> FakeEnv {
+  var env = FakeEnv.new()
+  env.vars["HOME"] = "."
+  env
+}
+
+with Env = with_home(),
+  Fs, Disk, FileInfo, FileControl = FakeDisk.new(),
   Log = FakeLog.new(),
   Signals = FakeSignals.new(),
   Stdin = FakeStdin { input: [], stays_open: true },
@@ -67,4 +74,15 @@ test "Ctrl-Z suspends the program from the page of rules, which stays open" {
   Stdin.after(4s, "\x03")
   expect main() == 130
   expect Terminal.set_input_mode.calls.count(call => call.args.mode == :stopped) == 1
+}
+
+test "with no file named, the game is kept in .frogs in the home folder" {
+  run_as_written()
+  Stdin.after(1s, "nnq")
+  expect main() == 0 and Fs.files.get(".frogs") == "open 3\n".bytes
+}
+
+test "it says so if there's no home folder and no file is named" {
+  _ = Env.vars.swap_remove("HOME")
+  expect main() == 1 and Log.lines.any(line => line.contains("HOME isn't set"))
 }

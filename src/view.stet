@@ -117,7 +117,7 @@ fn play_screen(edit app: App, palette: ColorSupport) {
   run_playback(edit app)
   handle_keys(edit app)
   header(app)
-  ui.column(height: :fixed(2), () => ui.text(app.game.level.tip))
+  tip(app.game.level.tip, app.save_failure)
   ui.row(height: :fixed(table_height), () => {
     tabletop(app, palette)
     side_panel(app)
@@ -200,6 +200,16 @@ fn header(app: App) {
   ui.row(() => {
     ui.label("Frogs and the Rubbed Rod", style: ink.good, width: :fill)
     ui.styled_text(marks, wraps: false)
+  })
+}
+
+fn tip(text: Str, save_failure: Text?) {
+  ui.column(height: :fixed(2), () => match save_failure {
+    none => ui.text(text)
+    some(reason) => ui.text(
+      "Saving to the file failed: {reason}. The next change will try again.",
+      style: ink.warning,
+    )
   })
 }
 

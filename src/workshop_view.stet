@@ -35,7 +35,7 @@ fn workshop_screen(edit app: App, palette: ColorSupport) {
   })
 
   ui.label("Workshop, on a copy of level {app.progress.level_index + 1}", style: ink.good)
-  ui.column(height: :fixed(2), () => ui.text(describe_cursor(shop)))
+  tip(describe_cursor(shop), app.save_failure)
   ui.row(height: :fixed(table_height), () => {
     table_panel(shop.draft.title, Picture.of_draft(shop.draft, shop.cursor, palette))
     ui.panel(

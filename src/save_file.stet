@@ -1,0 +1,81 @@
+// The file that holds the player's progress, and the lock that keeps a second game out of it.
+import file_details
+import io
+import ./progress { Progress }
+import ./progress_text
+
+pub type SaveFile {
+  path: Path,
+  // What the game may have left in the file. A save that fails may still have been written.
+  own_contents: Set<List<u8>>,
+}
+
+// The view works on a copy of its state, and a lock can't be copied, so it's kept here.
+pub shared port Locks = LockHolder { hold, is_holding }
+
+pub data LockHolder { lock: io.Lock? = none }
+
+fn LockHolder.hold(edit self, take lock: io.Lock) { @lock = lock }
+
+fn LockHolder.is_holding(self) -> Bool { @lock is not none }
+
+pub data Problem { reason: Text }
+
+const in_use = Problem { reason: "another game is using it" }
+
+const edited = Problem {
+  reason: "it was edited while the game was running, and only a restart can load that",
+}
+
+fn problem(failure: io.Error) -> Problem { Problem { reason: "{failure.reason}" } }
+
+// Takes the file for this game and reads it, without changing it.
+pub fn open(path: Path) -> (SaveFile, Progress) fails Problem {
+  // Reading a pipe or a device could go on forever.
+  kind = io.stat(path)?.kind catch e { fail problem(e) }
+  if kind is some(found) and found != :file { fail Problem { reason: "it isn't a file" } }
+
+  // If the lock can't be made then nothing can be saved either, which is no reason not to play.
+  take_lock(path) catch e {
+    if e.reason == :busy { fail in_use }
+  }
+
+  contents = io.read(path) catch e {
+    if e.reason == :missing { [] } else { fail problem(e) }
+  }
+
+  progress = progress_text.read(contents) catch damage {
+    fail Problem { reason: "line {damage.line_number}: {damage.reason}" }
+  }
+
+  (SaveFile { path, own_contents: Set.of([contents]) }, progress)
+}
+
+// A save puts a new file in the old one's place, so the lock is on another, beside it. It goes by
+// where a link leads, so that every name for the file has the same lock.
+fn take_lock(path: Path) fails io.Error {
+  Locks.hold(io.lock("{file_details.resolve_link(path)}.lock", wait: 0s))
+}
+
+// Replaces the whole file or none of it, and never an edit that the game hasn't read.
+pub fn SaveFile.save(edit self, progress: Progress) fails Problem {
+  renew_lock(@path)
+  contents = progress_text.write(progress).into_bytes()
+  @own_contents.add(contents)
+  io.update(@path, wait: 1s, found => {
+    if found is some(bytes) and not @own_contents.has(bytes) { fail edited }
+    copy contents
+  }) catch io.Error(e) {
+    fail problem(e)
+  }
+
+  @own_contents = Set.of([contents])
+}
+
+// The lock's file may have been impossible to make at the start, or have been removed since.
+fn renew_lock(path: Path) fails Problem {
+  take_lock(path) catch e {
+    if e.reason != :busy { fail problem(e) }
+    if not Locks.is_holding() { fail in_use }
+  }
+}

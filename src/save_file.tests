@@ -1,0 +1,225 @@
+// Runs the real main on a simulated machine, to see what's left in the file.
+import system { FakeDisk }
+import extra/tui
+import server/scenarios {
+  HostProcess, becomes_true, read_file, set_disk_fault, start_command, write_file,
+}
+import ./level_text
+import ./main as program
+import ./samples
+import ./player { build_far_pad, go_to, widen, win_far_pad }
+
+fn screen(game: HostProcess) -> Text {
+  var pane = tui.Pane.new(80, 24, 0)
+  _ = pane.push(game.terminal_output().bytes)
+  pane.frame(0).text()
+}
+
+// Types the keys, waits for any hopping and a second more, and returns the screen.
+fn press(game: HostProcess, keys: Str) -> Text {
+  game.type_text(keys)
+  scenarios.wait(5s)
+  screen(game)
+}
+
+fn start(file: Str = "game") -> HostProcess {
+  game = start_command(file, has_terminal: true)
+  expect becomes_true(1s, () => screen(game).contains("Rubs left"))
+  game
+}
+
+fn quit(game: HostProcess) {
+  game.type_text("q")
+  expect game.wait_for_exit(5s) == 0
+}
+
+fn kill(game: HostProcess) {
+  game.signal(:kill)
+  _ = game.wait_for_exit(1s)
+}
+
+// Runs a game that has to exit with 1, and returns what it said.
+fn refusal(file: Str = "game") -> Text {
+  game = start_command(file, has_terminal: true)
+  expect game.wait_for_exit(5s) == 1
+  game.stderr() + game.terminal_output()
+}
+
+fn marks(shown: Str) -> Text { shown.lines()[0].words().list()[5..].join("") }
+
+const no_wins = "·".repeat(14)
+
+fn with_far_pad_won() -> HostProcess {
+  game = start()
+  _ = press(game, build_far_pad)
+  for keys in win_far_pad { _ = press(game, keys) }
+  game
+}
+
+fn edit_by_hand(before: Str, after: Str) {
+  text = read_file("game") else panic("the game was saved")
+  expect text.contains(before)
+  write_file("game", text.replace(before, after))
+}
+
+fn on_a_machine(scene: fn()) { scenarios.run(program.main, autostart: false, () => scene()) }
+
+test "a level, its star and my place outlast a kill" with scenarios {
+  on_a_machine(() => {
+    kill(with_far_pad_won())
+    shown = screen(start())
+    expect shown.contains("Level 15: Far Pad") and shown.contains("Rubs left: 3 of 3")
+    expect marks(shown) == "{no_wins}★"
+  })
+}
+
+test "stars follow their puzzles through replacing and deleting, and a restart" with scenarios {
+  on_a_machine(() => {
+    game = with_far_pad_won()
+    expect press(game, "n{widen}{go_to(6, 2)}anLong\r\r").contains("Level 16: Long")
+    for _ in 0..4 { _ = press(game, "h\r") }
+    expect marks(press(game, "penNear\r\rr")) == "{no_wins}★★"
+    replaced = press(game, "e{go_to(1, 2)}a\rr")
+    expect replaced.contains("Par 2") and marks(replaced) == "{no_wins}·★"
+    deleted = press(game, "xy")
+    expect deleted.contains("Level 15: Long") and marks(deleted) == "{no_wins}★"
+    quit(game)
+    expect screen(start()) == deleted
+  })
+}
+
+test "a hand edit costs the star, and one that's refused leaves the file untouched" with scenarios {
+  on_a_machine(() => {
+    quit(with_far_pad_won())
+    edit_by_hand("pad A at 5 2", "pad A at 1 2")
+    game = start()
+    expect screen(game).contains("Level 15: Far Pad") and marks(screen(game)) == "{no_wins}·"
+    quit(game)
+
+    edit_by_hand("pad A at 1 2", "pad A at 3 2")
+    before = read_file("game")
+    expect refusal().contains("game: line 4: This level is refused. It can't be won in four rubs.")
+    expect read_file("game") == before
+  })
+}
+
+test "a file that can't be read isn't taken for a new game" with scenarios {
+  on_a_machine(() => {
+    write_file("folder/game", "open 3\n")
+    expect refusal("folder").contains("folder: it isn't a file")
+    scenarios.main_host().edit_disk(disk => disk.denied = ["folder/game"])
+    expect refusal("folder/game").contains("denied")
+  })
+}
+
+test "a second game on a file exits 1, before and after a save, and one on another plays"
+    with scenarios {
+  on_a_machine(() => {
+    first = start()
+    expect refusal().contains("another game is using it")
+    expect press(first, "n").contains("Level 2:")
+    expect refusal().contains("another game is using it")
+    expect press(start("other"), "p").contains("Level 14:")
+    quit(first)
+    expect screen(start()).contains("Level 2:")
+  })
+}
+
+test "of games that start together on one file, just one plays" with scenarios {
+  on_a_machine(() => {
+    games = [0, 1, 2].map(_ => start_command("game", has_terminal: true))
+    scenarios.wait(5s)
+    expect games.count(game => game.exit_code() == 1) == 2
+    expect games.count(game => screen(game).contains("Level 1:")) == 1
+  })
+}
+
+test "after a save fails play goes on, and the next change saves everything" with scenarios {
+  on_a_machine(() => {
+    game = start()
+    set_disk_fault(each(:full, :error))
+    won = press(game, "sdddd\r")
+    expect won.contains("Saving to the file failed") and marks(won).starts_with("★")
+    expect press(game, "e").contains("Saving to the file failed")
+    _ = press(game, "\x1b")
+    set_disk_fault(:ok)
+    expect not press(game, "n").contains("failed")
+    kill(game)
+    shown = screen(start())
+    expect shown.contains("Level 2:") and marks(shown).starts_with("★")
+  })
+}
+
+test "quitting tries a failed save once more, and says if that fails" with scenarios {
+  is_mended = each(true, false)
+  on_a_machine(() => {
+    game = start()
+    set_disk_fault(:full)
+    _ = press(game, "n")
+    if is_mended { set_disk_fault(:ok) }
+    quit(game)
+    expect (game.stderr() + game.terminal_output()).contains("not saved") != is_mended
+    expect read_file("game") == if is_mended { "open 2\n" } else { none }
+  })
+}
+
+test "a game in a missing folder plays, and is saved and locked once that's there" with scenarios {
+  on_a_machine(() => {
+    game = start("later/game")
+    expect press(game, "n").contains("Saving to the file failed")
+    write_file("later/note", "")
+    expect not press(game, "n").contains("failed") and read_file("later/game") == "open 3\n"
+    expect refusal("later/game").contains("another game is using it")
+  })
+}
+
+test "a level that's pasted in while the game runs isn't written over" with scenarios {
+  on_a_machine(() => {
+    game = with_far_pad_won()
+    edit_by_hand("pad A at 5 2\n", "pad A at 5 2\n{level_text.write(samples.far_pad("Gift", 1))}")
+    pasted = read_file("game")
+    shown = press(game, "n")
+    expect shown.contains("it was edited while") and not shown.contains("…")
+    quit(game)
+    expect read_file("game") == pasted and press(start(), "n").contains("Level 16: Gift")
+  })
+}
+
+fn two_states() -> (Progress, Progress) {
+  var earlier = Progress.new()
+  earlier.add(samples.far_pad())
+  var later = copy earlier
+  later.record_win(2)
+  (earlier, later)
+}
+
+test "a power cut at any step of a save leaves the old game or the new"
+    with Locks = LockHolder {}, Fs, Disk, FileInfo, FileControl = FakeDisk.new() {
+  (earlier, later) = two_states()
+  var file = open("game").0
+  file.save(earlier)
+  Disk.power_loss_after = each(0..12)
+  var is_saved = true
+  file.save(later) catch _ { is_saved = false }
+  Disk.restart(each(0..10))
+  (_, found) = open("game")
+  expect found == later or (found == earlier and not is_saved)
+}
+
+test "whichever step of a save fails, the next save works"
+    with Locks = LockHolder {}, Fs, Disk, FileInfo, FileControl = FakeDisk.new() {
+  (earlier, later) = two_states()
+  var file = open("game").0
+  Fs.failing_changes = [each(0..12)]
+  file.save(earlier) catch _ {}
+  Fs.failing_changes = []
+  file.save(later)
+  expect progress_text.read(io.read("game")) == later
+}
+
+test "a link to a file that's in use is in use too"
+    with Locks = LockHolder {}, Fs, Disk, FileInfo, FileControl = FakeDisk.new() {
+  _ = open("game")
+  file_details.make_symlink("game", "link")
+  expect open("link") fails Problem { reason: "another game is using it" }
+}
