@@ -1,4 +1,5 @@
 // Finds the shortest way to win.
+import ./board { Square }
 import ./level { Level }
 import ./scene { Piece }
 import ./turn { Move }
@@ -21,10 +22,17 @@ fn search(
   edit dead_ends: Map<List<Piece>, Int>,
 ) -> List<Move>? {
   if level.is_solved_by(frogs) { return [] }
-  if rubs < least_rubs(level, frogs) { return none }
+  needs = List.filled_by(frogs.size, at => least_rubs(level, frogs[at].square, level.pads[at]))
+  if needs.any(needed => needed > rubs) { return none }
   if dead_ends.get(frogs) is some(tried) and tried >= rubs { return none }
 
   for square in level.board.squares() {
+    // A frog that needs every rub that's left has to be in line with this one.
+    leaves_one_behind = any at, frog in frogs {
+      needs[at] == rubs and frog.square.direction_to(square) is none
+    }
+
+    if leaves_one_behind { continue }
     for cloth in level.cloths {
       move = Move { cloth, square }
       played = turn.play(level.board, frogs, move) catch _ { continue }
@@ -39,17 +47,10 @@ fn search(
   none
 }
 
-// No solution is shorter than this, since in a turn a frog stays in one row or column, and hops at
+// No frog gets home sooner than this, since in a turn it stays in one row or column, and hops at
 // most once in each beat.
-fn least_rubs(level: Level, frogs: [Piece]) -> Int {
-  var reach = 1, least = 0
+fn least_rubs(level: Level, frog: Square, pad: Square) -> Int {
+  var reach = 1
   for cloth in level.cloths { reach = max(reach, cloth.beats()) }
-  for at, frog in frogs {
-    pad = level.pads[at]
-    across = (pad.column - frog.square.column).abs().ceil_div(reach)
-    along = (pad.row - frog.square.row).abs().ceil_div(reach)
-    least = max(least, across + along)
-  }
-
-  least
+  (pad.column - frog.column).abs().ceil_div(reach) + (pad.row - frog.row).abs().ceil_div(reach)
 }

@@ -1,4 +1,4 @@
-import ./board { Board, Square }
+import ./board { Board }
 import ./game { Game }
 import ./levels
 import ./turn { Cloth }
