@@ -5,4 +5,4 @@ limits src/main.stet
   may run nothing
   // It edits only FILE or $HOME/.frogs, and a lock beside it. A limit can't name a file beside $1.
   may edit anything
-  only src/save_file.stet may use files
+  only src/save_file.stet, test/run.stet may use files

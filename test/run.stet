@@ -2,6 +2,7 @@
 //
 // Keep this to starting, a key or two and quitting. Test whole screens with a ui.Session.
 import exec
+import io
 import net
 import settings
 import tasks
@@ -15,7 +16,28 @@ fn wait_for(terminal: net.Conn, edit screen: tui.Pane, text: Str) {
   }
 }
 
-fn main() {
+// The level that took longest to check, in a search for such levels.
+const slow_level = """
+  level "Slow"
+  row =../..#
+  row .......
+  row ...=...
+  row ......=
+  row /./...=
+  cloths fur silk vinyl
+  frog A at 6 4 charge -2
+  pad A at 4 4
+  frog B at 4 2 charge 0
+  pad B at 4 2
+  frog C at 7 5 charge 0
+  pad C at 7 2
+  frog D at 5 3 charge 0
+  pad D at 5 3
+
+  """
+
+// Starts a game on the file `game`, lets `keys` play it, and then quits.
+fn play<E>(keys: fn(net.Conn, edit tui.Pane) fails E) {
   program = settings.program("PROGRAM") else panic("PROGRAM isn't set")
   options = exec.Start {
     input: :terminal,
@@ -28,16 +50,37 @@ fn main() {
   :started(child) = exec.start("{program} game", options) else panic("it didn't start")
   terminal = Exec.stream(child, :input) else panic("it has no terminal")
   var screen = tui.Pane.new(80, 24, 0)
-  wait_for(terminal, edit screen, "First Hop")
-  terminal.add("sdddd\r".bytes)
-  wait_for(terminal, edit screen, "Home in 1 rub")
-
-  // A hint on the last level is the most work that any key causes.
-  terminal.add("ph".bytes)
-  wait_for(terminal, edit screen, "You're 4 rubs from home")
+  keys(terminal, edit screen)
   terminal.add("q".bytes)
 
   // Read to the end, since it can't end while the terminal's buffer is full.
   while tasks.limit_waits(10s, () => terminal.next()) is not none {}
   if not exec.wait_for_end(child) is :exited(0) { panic("it didn't end cleanly") }
+}
+
+fn main() {
+  play((terminal, edit screen) => {
+    wait_for(terminal, edit screen, "First Hop")
+    terminal.add("sdddd\r".bytes)
+    wait_for(terminal, edit screen, "Home in 1 rub")
+
+    // A hint on the last level is the most work that any key causes on a built-in level.
+    terminal.add("ph".bytes)
+    wait_for(terminal, edit screen, "You're 4 rubs from home")
+  })
+
+  // The fullest and slowest file, pasted after what that game saved.
+  io.save("game", io.read_text("game") + slow_level.repeat(12))
+  play((terminal, edit screen) => {
+    wait_for(terminal, edit screen, "★")
+    wait_for(terminal, edit screen, "Level 14: Frog Chorus")
+    terminal.add("ne".bytes)
+    wait_for(terminal, edit screen, "a copy of level 15")
+    start = Clock.monotonic()
+    terminal.add("\r".bytes)
+    wait_for(terminal, edit screen, "It passes")
+    if Clock.monotonic() - start > 2s { panic("the check took over two seconds") }
+    terminal.add("r".bytes)
+    wait_for(terminal, edit screen, "Level 15: Slow")
+  })
 }
