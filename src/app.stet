@@ -104,6 +104,16 @@ pub fn App.confirm(edit self) {
 
   claim if before.preview() is none and not before.game.is_won() { identical(self, before) }
 
+  // A best win changes only on the level in play, when that's won, and to the rubs that it took.
+  claim @progress.own == before.progress.own
+  claim every at, best in before.progress.bests {
+    @progress.bests[at] == best
+      or (at == before.progress.level_index
+        and @game.level == before.game.level
+        and @game.is_won()
+        and @progress.bests[at] == @game.turns.size)
+  }
+
   if @game.is_won() { return @change_level(1) }
 
   wiped = @game.left_on_rod()

@@ -48,6 +48,24 @@ fn listed(items: [Text], conjunction: Str) -> Text {
 
 // Returns the draft as a level with its par worked out, or fails with its first kind of fault.
 pub fn inspect(draft: Draft) -> Level fails Fault {
+  // The level is the draft, with no letter changed and nothing left out.
+  claim if succeeds {
+    result.title == draft.title and result.board == draft.board and result.cloths == draft.cloths
+  }
+
+  claim if succeeds {
+    every letter in 0..4 {
+      result.frogs.get(letter) == draft.frogs[letter]
+        and result.pads.get(letter) == draft.pads[letter]
+    }
+  }
+
+  claim if succeeds {
+    result.frogs.size > 0 and result.par > 0 and result.rubs == result.par + 1
+  }
+
+  claim if succeeds { are_sound_pads(result.board, result.pads) }
+
   (frogs, pads) = pair_up(draft)
   check_pads(draft.board, pads)
   check_frogs(draft.board, frogs)
@@ -86,10 +104,21 @@ fn pair_up(draft: Draft) -> (List<Piece>, List<Square>) fails Fault {
   stray = at_fault(letters.size, letter => letter > last and draft.pads[letter] is not none)
   if not stray.is_empty() { fail Fault.stray_pad(stray) }
 
-  (draft.frogs.filter_map(frog => frog), draft.pads.filter_map(pad => pad))
+  (
+    List.filled_by(last + 1, letter => draft.frogs[letter] else panic("none is skipped")),
+    List.filled_by(last + 1, letter => draft.pads[letter] else panic("each frog has a pad")),
+  )
+}
+
+spec fn are_sound_pads(board: Board, pads: [Square]) -> Bool {
+  every at, pad in pads {
+    board.has(pad) and board.surface(pad) == :wood and every other in 0..at { pads[other] != pad }
+  }
 }
 
 fn check_pads(board: Board, pads: [Square]) fails Fault {
+  claim succeeds == are_sound_pads(board, pads)
+
   off_wood = at_fault(pads.size, letter => board.surface(pads[letter]) != :wood)
   if not off_wood.is_empty() { fail Fault.pad_off_wood(off_wood) }
 
