@@ -3,7 +3,7 @@
 ## Open questions
 SPEC.md is a short brief, so these were decided here.
 
-- **Do two levels with the same puzzle share a star?** No. Each level has its own best win, so a copy of a level that has a star starts without one.
+- **Do two levels with the same puzzle share a star?** No. Each level has its own best win, so a copy of a level that has a star starts without one. But if a hand edit removes or changes one of two such twins, its win goes to the other, since that puzzle earned it.
 - **What if the file is edited while a game runs on it?** The game won't write over the edit. Its saves fail, and the screen says why, so whatever is won or built after that is lost on quitting. The alternative is to merge the two.
 - **Do frogs side by side touch at the start if one is on glass?** No, as in play, so the workshop accepts them.
 
@@ -46,10 +46,14 @@ SPEC.md is a short brief, so these were decided here.
 - A puzzle is a level's table, frogs, pads and cloths. The order of the cloths doesn't count.
 - A refusal gives the first kind of fault that the draft has, and names every frog that has it.
 - A draft has edits to lose if it differs from the level that it was copied from. Ctrl-C doesn't ask.
-- Only y answers yes to a question. Any other key goes back, and does nothing else.
+- Only y answers yes to a question, and only r or a chooses between replacing and adding. Any other key goes back, and does nothing else.
+- A new title is typed from scratch, and Esc there keeps the old one without asking.
+- In the workshop only the arrows move the cursor, and a frog can't be put on another's square.
 - A new frog has no charge, and one that's moved keeps its own. A key that changes nothing isn't an edit to undo.
 - A title's characters are counted as Unicode code points. Spaces count, and control characters and marks that change the direction of text aren't printable.
 - Deleting a level opens the one that moves up into its place, or the one before it if it was the last.
 - A file that doesn't say which level I'm on opens on the first of mine, or on level 1 if I have none. If the level that I was on has been taken out by hand, it opens the one with that number, or else the last.
 - A file in a folder that's missing or can't be written still opens, and its saves fail. Such a file can't be marked as in use.
+- While saves are failing, the message takes the place of the level's tip.
+- A file is damaged if it says twice which level is open, or has a win in fewer rubs than the par or more than the level allows.
 - If the last save failed, quitting tries once more, and says so if that fails too.

@@ -1,8 +1,8 @@
 # Frogs and the Rubbed Rod
-A static electricity puzzle for the terminal, in fourteen levels. Get each paper frog onto the lily pad with its letter before your rubs run out. You can't touch the frogs. You can only rub a rod and set it down.
+A static electricity puzzle for the terminal, with fourteen levels and a workshop for twelve of your own. Get each paper frog onto the lily pad with its letter before your rubs run out. You can't touch the frogs. You can only rub a rod and set it down.
 
     stet build
-    tmp/main
+    tmp/main [FILE]
 
 It needs a UTF-8 terminal of at least 80 by 24, and can be played without color.
 
@@ -12,7 +12,7 @@ It needs a UTF-8 terminal of at least 80 by 24, and can be played without color.
 - A frog that lands beside another frog or the rod pools its charge with them. They share it evenly, and any remainder stays with the frog that landed.
 - Foil (`~~~`) pools the frogs on one strip. Glass (`/ /`) insulates whatever is on it. The tray (`###`) grounds everything that's joined to it.
 
-Before you commit, the preview draws an arrow for every hop, and a ghost such as `[A+2]` where each frog will end up. The panel beside it lists the hops in order, with the charges that each one changes. Below them it says what the rub wipes off the rod, the total on the frogs and the rod after the turn, and what was grounded. Winning in the fewest rubs earns a star.
+Before you commit, the preview draws an arrow for every hop, and a ghost such as `[A+2]` where each frog will end up. The panel beside it lists the hops in order, with the charges that each one changes. Below them it says what the rub wipes off the rod, the total on the frogs and the rod after the turn, and what was grounded. Winning in the fewest rubs, which is the level's par, earns a star, and any other win earns a tick.
 
 | Key | What it does |
 |-|-|
@@ -23,12 +23,64 @@ Before you commit, the preview draws an arrow for every hop, and a ghost such as
 | r | Restart the level |
 | h | Line up the best next move |
 | n, p | Next or previous level |
+| e | Open the workshop on a copy of the level |
+| x | Delete the level, if it's one of yours |
 | ? | Show the rules |
 | q | Quit |
 
 Enter or Space also skips the hopping. In case you're just too late, they do nothing for half a second after it ends by itself.
 
 To win the first level, press Down once, Right four times, and Enter.
+
+## The workshop
+The draft is a copy of the level as it starts. The built-in levels never change.
+
+| Key | What it does |
+|-|-|
+| Arrows | Move the cursor |
+| w, f, g, t | Lay wood, foil, glass or tray |
+| A, B, C, D | Put that frog here, or take it off if it's here already |
+| a, b, c, d | The same for that frog's pad |
+| +, - | Change the charge of the frog that's here, from -3 to +3 |
+| 1 to 6 | Choose a cloth or put it back. A level has one to three |
+| <, > and [, ] | Make the table narrower or wider, and shorter or taller, from 3 by 3 to 7 by 5 |
+| n | Type a new title, of 1 to 24 printable characters |
+| u, Backspace or Ctrl-H | Undo an edit |
+| Enter | Check the draft and keep it |
+| Esc, q | Go back to the game, or quit. Both ask first if you'd lose edits |
+
+A draft is refused, with the reason, if:
+- there's no frog, a letter is skipped, or frogs and pads don't pair up
+- a pad isn't on wood, or two share a square
+- two frogs start out touching, side by side or through metal, or a charged frog starts out grounded
+- it's already won, or can't be won in four rubs.
+
+Otherwise it opens for play, after level 14, and allows one more rub than its par. A draft of one of your own levels can replace that level or be added. Replacing a level costs its star or tick, unless only the title has changed.
+
+## The file
+Your levels, each level's best win and the level that you're on are saved at each change, to FILE or else to `.frogs` in your home folder. If a save fails the screen says so, and the next change tries again. An empty file beside it, whose name ends in `.lock`, keeps a second game out while the first runs, and can be left there.
+
+To add a friend's level, quit the game and paste it at the end of the file. A level is written like this:
+
+    level "Over the Foil"
+    row ......
+    row .===./
+    row ......
+    row #.....
+    cloths wool silk
+    frog A at 2 1 charge +1
+    pad A at 2 3
+    frog B at 4 2 charge -2
+    pad B at 4 4
+
+- Each `row` has `.` for wood, `=` for foil, `/` for glass and `#` for the tray.
+- The cloths are `fur` (-3), `wool` (-2), `felt` (-1), `cotton` (+1), `silk` (+2) and `vinyl` (+3).
+- A square is its column and then its row, from 1 at the top left.
+- Blank lines and indentation don't matter. There are no comments, and no par, since that's worked out.
+
+The `open` and `won` lines at the top are the game's own, so leave them out of what you send. They know your levels by a fingerprint of the puzzle, so you can reorder or rename levels and keep their stars.
+
+If the file can't be read, is damaged or holds a level that the workshop would refuse, the program says why, with the line if there is one, exits 1 and leaves it untouched.
 
 ## What's proved
 These hold on any table, for any turn that runs to its end.
@@ -41,20 +93,28 @@ These hold on any table, for any turn that runs to its end.
 - **History.** Each turn of a game starts where the one before it ended. Undo takes back just the last turn and returns its rub, restart brings back the level's frogs and all of its rubs, and asking for a hint leaves the game as it was.
 - **Winning.** You never get more rubs than the level allows, and a level is won just when every frog is on its own pad.
 
-The proofs stop before the screen, the keyboard and the solver. They take as given where the table ends, which surface is on each square, and each cloth's charge. They don't show that the program never panics or always finishes.
+These hold of the levels and wins that a running game has in memory.
+- **Stars.** A move changes no best win but that of the level in play, and only by winning it. Adding a level changes no other level or win, and is refused just when there are twelve. Replacing one changes no other, and keeps its win just when the table, frogs, pads and cloths are the same. Deleting one leaves the others in order, each with its own win.
+- **Drafts.** An edit that's refused leaves the draft alone. A level that's kept has just the draft's title, table, cloths, frogs and pads, has each pad on a wooden square of its own, and allows one more rub than its par. Which drafts are refused, and that the par is right, are only tested.
+
+The proofs stop before the screen, the keyboard, the file and the solver. They take as given where the table ends, which surface is on each square, and each cloth's charge. They don't show that the program never panics or always finishes.
 
 ## What's checked as it runs
 A level has a pad for each frog and at least one cloth, and its frogs start on separate squares of a rectangular table. A level that breaks this, like an index out of range or an overflow, is a panic and not a wrong answer.
 
 ## What's only tested
 - Whole turns match a separate, slow model, hop by hop, on random tables. That also tests how a map is read.
-- Every level can be won in its par and no sooner, and the solver behind the hints is right in every position that can be reached. Both are compared with trying every move.
-- The screen is read back and compared with the rules: each square's surface, pad, frog, ghost, arrows, rod, cursor and sparks, and the list of hops, what was wiped off, the totals, the cloths, the rubs left and how the status line begins. That covers every move at each step of one win of each level, every frame of that win, random games, and each mix of hops that can enter one square.
+- Every level can be won in its par and no sooner, and the solver behind the hints is right in every position that can be reached. Both are compared with trying every move, on the built-in levels. So are the par of random drafts, and the verdict that one can't be won in four rubs.
+- The screen is read back and compared with the rules: each square's surface, pad, frog, ghost, arrows, rod, cursor and sparks, and the list of hops, what was wiped off, the totals, the cloths, the rubs left and how the status line begins. That covers every move at each step of one win of each built-in level, every frame of that win, random games on those and on random levels, and each mix of hops that can enter one square.
 - The figures on the screen add up from each turn to the next, in random games with undo and restart.
-- The list of hops and the totals fit an 80 by 24 screen, and every charge fits its badge, for every move in every position that can be reached.
-- Text stands out from its background with 16, 256 or full colors, on a light or a dark terminal, for every move at each step of one win of each level. Messages in the terminal's own green and yellow are left to its theme.
+- The list of hops and the totals fit an 80 by 24 screen, and every charge fits its badge, for every move in every position that the built-in levels can reach. For any other level, every way that four frogs and the rod could share charge in five rubs is tried: a charge has one digit, and a hop fits one row once the word "pool" is left out, as it is when the list wouldn't fit otherwise.
+- Text stands out from its background with 16, 256 or full colors, on a light or a dark terminal, for every move at each step of one win of each built-in level, and in the workshop. Messages in the terminal's own green and yellow are left to its theme.
 - The half second after the hopping, to the millisecond, and that another key ends it and a skip has none.
 - The keys, in each form that terminals send them, and that any key but Ctrl-C and Ctrl-Z closes the page of rules and does nothing else. Alt with a key arrives as two keys, Esc and then that key.
 - The lit row and column and the stars, including a win of the whole game from the keyboard.
+- The workshop's keys, limits, questions and refusals, that its screen shows the draft after random edits, and that undo goes back through each.
+- The file reads back as it was written, and each win stays with its puzzle when levels are shuffled, cut or renamed by hand. Damage is refused with its line.
+- On a simulated machine: a kill, a full or failing disk, a power cut at each step of a save, several games on one file, and an edit while the game runs.
+- The built program checks the slowest level that a search could find within two seconds. A release build takes about 0.03 s.
 
 Only a reader can check that the levels' tips and the page of rules describe the rules correctly.

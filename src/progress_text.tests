@@ -166,3 +166,12 @@ test "a file with any damage is refused at one of its lines, or saves as it open
 
   expect read(write(opened)) == opened
 }
+
+const readme: [u8] = embed "../README.md"
+
+test "README.md's example, pasted into an empty file, opens as level 15" {
+  text = readme.utf8_lossy()
+  after = text.cut_text("A level is written like this:\n\n").1 else panic("it has an example")
+  pasted = read(after.cut_text("\n\n").0)
+  expect pasted.level_index == 14 and pasted.current().title == "Over the Foil"
+}
