@@ -1,11 +1,8 @@
 # Notes
 
 ## Open questions
-SPEC.md is a short brief, so these were decided here.
-
-- **Do two levels with the same puzzle share a star?** No. Each level has its own best win, so a copy of a level that has a star starts without one. But if a hand edit removes or changes one of two such twins, its win goes to the other, since that puzzle earned it.
-- **What if the file is edited while a game runs on it?** The game won't write over the edit. Its saves fail, and the screen says why, so whatever is won or built after that is lost on quitting. The alternative is to merge the two.
-- **Do frogs side by side touch at the start if one is on glass?** No, as in play, so the workshop accepts them.
+- **Does a level lose its tick if it's given fewer rubs than the tick took?** No, since the puzzle is the same (rule 10). So the file may hold a win of up to six rubs for any level of mine, whatever it allows now.
+- **Is "my second game" one on the same computer?** It's taken to be. A limit can't name a file beside FILE, so the lock is in /tmp, and a game on another computer or in a container doesn't see it. Neither would write over the other's saves. The alternative is the old lock beside the file, with access to edit anything.
 
 ## Rules that must always hold
 1. Charge never appears or vanishes, except when I rub the rod or something is grounded on the tray.
@@ -20,6 +17,8 @@ SPEC.md is a short brief, so these were decided here.
 10. A star or tick stays with the puzzle that earned it, whatever I add, replace, delete or paste.
 11. Nothing that was saved is lost, unless I delete or replace it.
 12. The built-in levels never change.
+13. A level with a number of rubs set gives me just that many, today and when I next start the game.
+14. A file from before rubs could be set opens with the same levels, rubs, stars and ticks.
 
 ## Other rules
 - Glass insulates. A frog or the rod on a mat touches nothing, not even a frog on the next square, so it keeps its charge.
@@ -43,7 +42,11 @@ SPEC.md is a short brief, so these were decided here.
 - Every key closes the page of rules and does nothing else, except that Ctrl-C ends the program, and Ctrl-Z suspends it and leaves the page open.
 - Alt with a key is two keys, Esc and then that key. So Alt-u closes the page of rules and then undoes, and Alt-Enter ends the hopping or its wait and then acts as Enter.
 - In a window smaller than 80 by 24 the game waits, and only q works. It still asks first if I'd lose edits.
-- A puzzle is a level's table, frogs, pads and cloths. The order of the cloths doesn't count.
+- A puzzle is a level's table, frogs, pads and cloths. The order of the cloths doesn't count, and nor does the number of rubs.
+- Two levels with the same puzzle don't share a star. Each has its own best win, so a copy of a level that has a star starts without one. But if a hand edit removes or changes one of two such twins, its win goes to the other, since that puzzle earned it.
+- Frogs side by side don't touch at the start if one is on glass, as in play, so the workshop accepts them.
+- A level that's set to fewer rubs than its par is refused, in the workshop and in the file (rule 7). The par is still at most four, however many rubs are set.
+- A number of rubs that's set stays set, even if it happens to be par plus one.
 - A refusal gives the first kind of fault that the draft has, and names every frog that has it.
 - A draft has edits to lose if it differs from the level that it was copied from. Ctrl-C doesn't ask.
 - Only y answers yes to a question, and only r or a chooses between replacing and adding. Any other key goes back, and does nothing else.
@@ -53,7 +56,8 @@ SPEC.md is a short brief, so these were decided here.
 - A title's characters are counted as Unicode code points. Spaces count, and control characters and marks that change the direction of text aren't printable.
 - Deleting a level opens the one that moves up into its place, or the one before it if it was the last.
 - A file that doesn't say which level I'm on opens on the first of mine, or on level 1 if I have none. If the level that I was on has been taken out by hand, it opens the one with that number, or else the last.
-- A file in a folder that's missing or can't be written still opens, and its saves fail. Such a file can't be marked as in use.
+- A file in a folder that's missing or can't be written still opens, and its saves fail. A file in a missing folder can't be marked as in use.
+- If the file is edited while a game runs on it, the game won't write over the edit or merge with it, so whatever is won or built after that is lost on quitting. The screen says that nothing more will be saved until I quit and start the game again. Saving does go on if the edit is taken back exactly, or the file is deleted.
 - While saves are failing, the message takes the place of the level's tip.
-- A file is damaged if it says twice which level is open, or has a win in fewer rubs than the par or more than the level allows.
+- A file is damaged if it says twice which level is open, or has a win in fewer rubs than the par, in more than a built-in level allows, or in more than six.
 - If the last save failed, quitting tries once more, and says so if that fails too.
