@@ -1,7 +1,7 @@
 // A level that's being built or read from the file. It keeps to the limits on each part, but the
 // parts may not make a puzzle yet.
 import ./board { Board, Square, Surface }
-import ./level { Level }
+import ./level { Level, RubCount }
 import ./scene { Piece }
 import ./turn { Cloth }
 
@@ -18,6 +18,7 @@ pub table Limit | message: Str {
   no_frog       | "There's no frog here to charge."
   charge        | "A frog's charge is from -3 to +3."
   cloth_count   | "A level has one to three cloths."
+  rub_count     | "A level allows 1 to 6 rubs."
   title         | "A title has 1 to 24 printable characters."
 }
 
@@ -28,6 +29,8 @@ pub type Draft {
   pub readonly frogs: [Piece?; 4],
   pub readonly pads: [Square?; 4],
   pub readonly cloths: List<Cloth>,
+  // This is none for automatic, which is one more than the par.
+  pub readonly chosen_rubs: RubCount? = none,
 }
 
 pub type Edit =
@@ -38,6 +41,7 @@ pub type Edit =
   | toggle_pad(Letter, Square)
   | add_charge(Square, Int)
   | choose_cloths(List<Cloth>)
+  | choose_rubs(Int?)
   | rename(Text)
 
 pub fn Draft.blank() -> Draft {
@@ -48,7 +52,14 @@ pub fn Draft.blank() -> Draft {
 pub fn Draft.of(level: Level) -> Draft {
   var frogs: [Piece?; 4] = [none; 4], pads: [Square?; 4] = [none; 4]
   for at, frog in level.frogs { (frogs[at], pads[at]) = (frog, level.pads[at]) }
-  Draft { title: level.title, board: level.board, frogs, pads, cloths: level.cloths }
+  Draft {
+    title: level.title,
+    board: level.board,
+    frogs,
+    pads,
+    cloths: level.cloths,
+    chosen_rubs: level.chosen_rubs,
+  }
 }
 
 pub fn Draft.frog_on(self, square: Square) -> Letter? {
@@ -58,6 +69,15 @@ pub fn Draft.frog_on(self, square: Square) -> Letter? {
 pub fn Draft.apply(edit self, change: Edit) fails Limit {
   // An edit that's refused leaves the draft alone.
   claim if fails { self == old self }
+
+  // The rubs become just what's chosen, and no other edit changes them.
+  claim if succeeds {
+    if change is :choose_rubs(count) {
+      @chosen_rubs == count
+    } else {
+      @chosen_rubs == old @chosen_rubs
+    }
+  }
 
   match change {
     :resize(columns, rows) => @resize(columns, rows)
@@ -76,6 +96,8 @@ pub fn Draft.apply(edit self, change: Edit) fails Limit {
       if not 1 <= cloths.size <= 3 { fail Limit.cloth_count }
       @cloths = cloths
     }
+    :choose_rubs(none) => @chosen_rubs = none
+    :choose_rubs(some(count)) => @chosen_rubs = RubCount.of(count) else fail Limit.rub_count
     :rename(title) => {
       if not is_title(title) { fail Limit.title }
       @title = title

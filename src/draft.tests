@@ -60,6 +60,17 @@ test "the built-in levels list their cloths in that order too" {
   expect draft == before
 }
 
+test "the rubs are automatic, or from 1 to 6" {
+  var draft = sample()
+  expect draft.chosen_rubs is none
+  rubs = each(1..=6)
+  draft.apply(:choose_rubs(rubs))
+  expect draft.apply(:choose_rubs(each(-1, 0, 7))) fails :rub_count
+  expect draft.chosen_rubs == rubs
+  draft.apply(:choose_rubs(none))
+  expect draft == sample()
+}
+
 test "a title has 1 to 24 printable characters" {
   var draft = sample()
   title = each("x", " ", "é".repeat(24), "蛙".repeat(24))

@@ -1,4 +1,5 @@
 import ./board { Square }
+import ./level
 import ./scene { Piece, Touch }
 
 // The charges of four frogs and then the rod. Where they stand is left out.
@@ -30,14 +31,14 @@ fn scene_of(charges: Charges) -> Scene {
 }
 
 // This allows more than any table does: any pieces may touch, any number of times in a turn.
-test "in five rubs on any table, a charge has one digit and a brief line fits the panel" {
+test "in six rubs on any table, a charge has one digit and a brief line fits the panel" {
   set_time_limit(120s)
   var reached = Set<Charges>()
   for code in 0..7.pow(4) {
     reached.add(List.filled_by(4, at => code / 7.pow(at) % 7 - 3).sorted() + [0])
   }
 
-  for _ in 0..5 {
+  for _ in 0..level.most_rubs {
     var waiting = reached.keys()
       .flat_map(charges => [-3, -2, -1, 1, 2, 3].map(rubbed => charges[..4] + [rubbed]))
     while waiting.pop() is some(charges) {

@@ -19,6 +19,7 @@ pub type Fault =
   | grounded(List<Int>)
   | already_won
   | too_hard
+  | too_few_rubs(par: Int)
 
 pub fn Fault.reason(self) -> Text {
   match self {
@@ -32,6 +33,7 @@ pub fn Fault.reason(self) -> Text {
     :grounded(frogs) => "{names(frogs)} would start out both charged and grounded."
     :already_won => "It's already won."
     :too_hard => "It can't be won in four rubs."
+    :too_few_rubs(par) => "It takes {par} rubs to win, which is more than it allows."
   }
 }
 
@@ -61,8 +63,12 @@ pub fn inspect(draft: Draft) -> Level fails Fault {
   }
 
   claim if succeeds {
-    result.frogs.size > 0 and result.par > 0 and result.rubs == result.par + 1
+    result.chosen_rubs == draft.chosen_rubs
+      and result.rubs == (draft.chosen_rubs else result.par + 1)
   }
+
+  // No setting leaves the player short of the par.
+  claim if succeeds { result.frogs.size > 0 and 0 < result.par <= result.rubs }
 
   claim if succeeds { are_sound_pads(result.board, result.pads) }
 
@@ -85,7 +91,9 @@ pub fn inspect(draft: Draft) -> Level fails Fault {
 
   par = solver.solve(puzzle, puzzle.frogs, longest_par)?.size else fail Fault.too_hard
   if par == 0 { fail Fault.already_won }
-  Level { ..puzzle, par, rubs: par + 1 }
+  rubs: Size = draft.chosen_rubs else par + 1
+  if rubs < par { fail Fault.too_few_rubs(par) }
+  Level { ..puzzle, par, rubs, chosen_rubs: draft.chosen_rubs }
 }
 
 // Lists the letters, among the first `count`, that have a fault.

@@ -24,6 +24,19 @@ test "a level has to take from one to four rubs" {
   expect verdict(1, wide + [:toggle_pad(0, square(6, 2))]) == "Par 4 of 5"
 }
 
+test "a level allows just the rubs that are set, which can't be fewer than its par" {
+  (index, rubs) = (each(0..levels.all.size), each(1..=6))
+  par = levels.all[index].par
+  refusal = "It takes {par} rubs to win, which is more than it allows."
+  expect verdict(index + 1, [:choose_rubs(rubs)])
+    == if rubs >= par { "Par {par} of {rubs}" } else { refusal }
+}
+
+test "six rubs don't let in a level that takes five" {
+  five_away: List<Edit> = [:resize(7, 5), :choose_cloths([:cotton]), :toggle_pad(0, square(6, 3))]
+  expect verdict(1, five_away + [:choose_rubs(6)]) == "It can't be won in four rubs."
+}
+
 test "the frogs go from A up, and pair up with the pads" {
   expect verdict(1, [:toggle_frog(0, square(2, 2))]) == "There's no frog."
   expect verdict(1, [:toggle_frog(3, square(5, 3)), :toggle_pad(3, square(1, 1))])

@@ -3,6 +3,11 @@ import ./board { Board, Square }
 import ./scene { Piece }
 import ./turn { Cloth }
 
+// The most rubs that any level allows.
+pub const most_rubs = 6
+
+pub type RubCount = Size where 1 <= it <= most_rubs
+
 // A frog's pad is at the same position in `pads`.
 pub data Level {
   title: Text,
@@ -14,6 +19,8 @@ pub data Level {
   // The fewest rubs that win, and the most that are allowed.
   par: Size,
   rubs: Size,
+  // The number of rubs that the player set for a level of their own, unless it's automatic.
+  chosen_rubs: RubCount? = none,
 } where pads.size == frogs.size and cloths.size > 0 and turn.are_apart(board, frogs)
 
 pub fn Level.is_solved_by(self, frogs: [Piece]) -> Bool {
