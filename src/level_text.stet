@@ -28,7 +28,10 @@ pub fn Line.words_and_title(self) -> (List<Str>, Str?) {
   }
 }
 
-pub fn write(level: Level) -> Text { "level \"{level.title}\"\n{write_puzzle(level)}" }
+pub fn write(level: Level) -> Text {
+  setting = if level.chosen_rubs is some(count) { "rubs {count}\n" } else { "" }
+  "level \"{level.title}\"\n{write_puzzle(level)}{setting}"
+}
 
 // Files hold a hash of this text for each win, so any change to it would lose those wins.
 pub fn write_puzzle(level: Level) -> Text {
@@ -62,7 +65,11 @@ pub fn read(lines: [Line]) -> Level fails Damage {
   read_table(edit built, heading, body.filter(line => line.is_a("row")))
   read_cloths(edit built, heading, body.filter(line => line.is_a("cloths")))
   for line in body {
-    if not line.is_a("row") and not line.is_a("cloths") { read_piece(edit built, line) }
+    if line.is_a("rubs") {
+      read_rubs(edit built, line)
+    } else if not line.is_a("row") and not line.is_a("cloths") {
+      read_piece(edit built, line)
+    }
   }
 
   inspection.inspect(built) catch fault {
@@ -106,6 +113,14 @@ fn read_cloths(edit built: Draft, heading: Line, lines: [Line]) fails Damage {
   apply(edit built, line, :choose_cloths(cloths))
 }
 
+fn read_rubs(edit built: Draft, line: Line) fails Damage {
+  if built.chosen_rubs is not none { fail line.damage("This level already has its rubs.") }
+  wrong = line.damage("The rubs are one whole number from 1 to 6, as in: rubs 5")
+  [_, digits] = line.words() else fail wrong
+  count = digits.parse_digits(10) else fail wrong
+  apply(edit built, line, :choose_rubs(count))
+}
+
 fn read_piece(edit built: Draft, line: Line) fails Damage {
   match line.words() {
     ["frog", name, "at", column, row, "charge", charge] => {
@@ -122,7 +137,7 @@ fn read_piece(edit built: Draft, line: Line) fails Damage {
     }
     ["frog", ..] => fail line.damage("A frog is written as in: frog A at 2 3 charge -1")
     ["pad", ..] => fail line.damage("A pad is written as in: pad A at 5 2")
-    else => fail line.damage("A level's lines begin with row, cloths, frog or pad.")
+    else => fail line.damage("A level's lines begin with row, cloths, frog, pad or rubs.")
   }
 }
 

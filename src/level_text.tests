@@ -21,6 +21,17 @@ test "a level is written without its par, which is worked out when it's read" {
   expect read(numbered(far_pad)) == samples.far_pad()
 }
 
+test "a number of rubs is a line of its own, even if it's what automatic would give" {
+  rubs = each(2..=6)
+  written = samples.far_pad(rubs: rubs)
+  expect write(written) == "{far_pad}\nrubs {rubs}\n"
+
+  // It can be anywhere in the level.
+  next = each("cloths", "frog", "pad A")
+  found = read(numbered(far_pad.replace(next, "rubs {rubs}\n{next}")))
+  expect found == written and found.rubs == rubs
+}
+
 test "any level reads back as it was written" (seed: u64) {
   var rng = random.new(seed)
   written = samples.random_level(edit rng)
@@ -65,6 +76,15 @@ const mistakes: List<(Text, Text, Int, Text)> = [
   ("at 5 2", "at 5 4", 7, "isn't on the table"),
   ("at 5 2", "at 5 2\npad A at 1 2", 8, "already has A's pad"),
   ("at 5 2", "at 5 2\npar 1", 8, "begin with row"),
+  ("at 5 2", "at 5 2\nrubs 0", 8, "1 to 6"),
+  ("at 5 2", "at 5 2\nrubs 7", 8, "1 to 6"),
+  ("at 5 2", "at 5 2\nrubs 99999999999999999999", 8, "1 to 6"),
+  ("at 5 2", "at 5 2\nrubs -3", 8, "one whole number"),
+  ("at 5 2", "at 5 2\nrubs 2.5", 8, "one whole number"),
+  ("at 5 2", "at 5 2\nrubs 3 4", 8, "one whole number"),
+  ("at 5 2", "at 5 2\nrubs", 8, "one whole number"),
+  ("at 5 2", "at 5 2\nrubs 3\nrubs 4", 9, "already has its rubs"),
+  ("at 5 2", "at 5 2\nrubs 1", 1, "takes 2 rubs to win"),
   ("at 5 2", "at 3 2", 1, "can't be won in four rubs"),
   ("\npad A at 5 2", "", 1, "no pad for A"),
 ]

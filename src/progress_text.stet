@@ -2,7 +2,7 @@
 //
 // The wins are kept apart from the levels, so that a friend's level doesn't bring their star along.
 import fnv
-import ./level { Level }
+import ./level { Level, most_rubs }
 import ./level_text { Damage, Line }
 import ./progress { Progress, built_in_count }
 
@@ -91,7 +91,9 @@ fn read_win(edit progress: Progress, line: Line) fails Damage {
     }
   }
 
-  if not progress.level(index).par <= rubs <= progress.level(index).rubs {
+  // One of the player's levels may have allowed more rubs when it was won than it does now.
+  most = if index < built_in_count { progress.level(index).rubs } else { most_rubs }
+  if not progress.level(index).par <= rubs <= most {
     fail line.damage("That level can't be won in that many rubs.")
   }
 

@@ -57,6 +57,20 @@ test "a star goes when any part of its puzzle is changed by hand, but not with i
   expect (changed.bests[14] is not none) == after.contains("Near")
 }
 
+test "a win stays, and the file opens, whatever number of rubs its level is given later" {
+  var progress = Progress.new()
+  progress.add(far_pad(rubs: 6))
+  used = each(2..=6)
+  progress.record_win(used)
+  progress.replace(far_pad(rubs: each(none, 2, 5)))
+  expect progress.bests[14] == used and read(write(progress)) == progress
+}
+
+test "a star stays when the rubs are set by hand" {
+  changed = read(sample_text + "rubs 2\n")
+  expect changed.current().rubs == 2 and changed.bests == sample().bests
+}
+
 test "my star and my place stay with my level when another is pasted before it" {
   friends = level_text.write(far_pad("Friend's", column: each(1, 5)))
   pasted = read(sample_text.replace("level ", "{friends}level "))
@@ -79,7 +93,10 @@ fn random_progress(edit rng: random.Rng, has_twins: Bool) -> Progress {
   var progress = Progress.new()
   for _ in 0..rng.below(13) {
     level = if has_twins {
-      far_pad(["A", "B"][rng.below(2)])
+      far_pad(
+        ["A", "B"][rng.below(2)],
+        rubs: if rng.below(2) == 0 { 2 + rng.below(5) } else { none },
+      )
     } else {
       samples.random_level(edit rng)
     }
@@ -132,6 +149,8 @@ const mistakes: List<(Text, Int, Text)> = [
   ("won 15 in 2 12ab \"Far Pad\"", 1, "isn't a win"),
   ("won 3 in 1", 1, "that many rubs"),
   ("won 3 in 3", 1, "that many rubs"),
+  ("won 15 in 1 7af4316b6f69e7b5 \"Far Pad\"", 1, "that many rubs"),
+  ("won 15 in 7 7af4316b6f69e7b5 \"Far Pad\"", 1, "that many rubs"),
 ]
 
 fn damage_in(contents: [u8]) -> Damage {

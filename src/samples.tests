@@ -19,11 +19,12 @@ pub fn edited(number: Int, changes: [Edit]) -> Draft {
 
 // Level 1 with its pad moved along the frog's row. Columns 1 and 5 can be won, and so can 4, which
 // is where it was.
-pub fn far_pad(title: Str = "Far Pad", column: Int = 5) -> Level {
+pub fn far_pad(title: Str = "Far Pad", column: Int = 5, rubs: Int? = none) -> Level {
   inspection.inspect(edited(1, [
     :toggle_pad(0, square(4, 2)),
     :toggle_pad(0, square(column, 2)),
     :rename(title),
+    :choose_rubs(rubs),
   ]))
 }
 
@@ -66,6 +67,8 @@ pub fn random_draft(edit rng: random.Rng) -> Draft {
 
 pub fn random_level(edit rng: random.Rng) -> Level {
   loop {
-    return inspection.inspect(random_draft(edit rng)) catch _ { continue }
+    var draft = random_draft(edit rng)
+    if rng.below(2) == 0 { draft.apply(:choose_rubs(1 + rng.below(6))) }
+    return inspection.inspect(draft) catch _ { continue }
   }
 }

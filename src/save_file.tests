@@ -103,6 +103,67 @@ test "a hand edit costs the star, and one that's refused leaves the file untouch
   })
 }
 
+const over_the_foil = """
+  level "Over the Foil"
+  row ......
+  row .===./
+  row ......
+  row #.....
+  cloths wool silk
+  frog A at 2 1 charge +1
+  pad A at 2 3
+  frog B at 4 2 charge -2
+  pad B at 4 4
+
+  """
+
+test "a level that's pasted with a number of rubs gives that many" with scenarios {
+  on_a_machine(() => {
+    write_file("game", "{over_the_foil}rubs 6\n")
+    shown = screen(start())
+    expect shown.contains("Level 15: Over the Foil") and shown.contains("Par 4   Rubs left: 6 of 6")
+  })
+}
+
+test "a wrong line of rubs is given with its reason, and the file is untouched" with scenarios {
+  (lines, said) = each(
+    ("rubs 0", "line 11: A level allows 1 to 6 rubs."),
+    ("rubs 7", "line 11: A level allows 1 to 6 rubs."),
+    ("rubs six", "line 11: The rubs are one whole number from 1 to 6"),
+    ("rubs", "line 11: The rubs are one whole number from 1 to 6"),
+    ("rubs 6\nrubs 6", "line 12: This level already has its rubs."),
+    ("rubs 3", "line 1: This level is refused. It takes 4 rubs to win"),
+  )
+  on_a_machine(() => {
+    write_file("game", "{over_the_foil}{lines}\n")
+    expect refusal().contains(said) and read_file("game") == "{over_the_foil}{lines}\n"
+  })
+}
+
+const file_from_before_rubs = """
+  open 15 7af4316b6f69e7b5 "Far Pad"
+  won 15 in 2 7af4316b6f69e7b5 "Far Pad"
+
+  level "Far Pad"
+  row .....
+  row .....
+  row .....
+  cloths silk
+  frog A at 2 2 charge 0
+  pad A at 5 2
+
+  """
+
+test "a file from before rubs could be set opens as it did, and is saved the same" with scenarios {
+  on_a_machine(() => {
+    write_file("game", file_from_before_rubs)
+    game = start()
+    shown = press(game, "np")
+    expect shown.contains("Level 15: Far Pad") and shown.contains("Par 2   Rubs left: 3 of 3")
+    expect marks(shown) == "{no_wins}★" and read_file("game") == file_from_before_rubs
+  })
+}
+
 test "a file that can't be read isn't taken for a new game" with scenarios {
   on_a_machine(() => {
     write_file("folder/game", "open 3\n")
