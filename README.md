@@ -44,6 +44,7 @@ The draft is a copy of the level as it starts. The built-in levels never change.
 | +, - | Change the charge of the frog that's here, from -3 to +3 |
 | 1 to 6 | Choose a cloth or put it back. A level has one to three |
 | <, > and [, ] | Make the table narrower or wider, and shorter or taller, from 3 by 3 to 7 by 5 |
+| r, R | Allow more or fewer rubs, going round through automatic and 1 to 6 |
 | n | Type a new title, of 1 to 24 printable characters |
 | u, Backspace or Ctrl-H | Undo an edit |
 | Enter | Check the draft and keep it |
@@ -53,9 +54,9 @@ A draft is refused, with the reason, if:
 - there's no frog, a letter is skipped, or frogs and pads don't pair up
 - a pad isn't on wood, or two share a square
 - two frogs start out touching, side by side or through metal, or a charged frog starts out grounded
-- it's already won, or can't be won in four rubs.
+- it's already won, can't be won in four rubs, or is set to fewer rubs than its par.
 
-Otherwise it opens for play, after level 14, and allows one more rub than its par. A draft of one of your own levels can replace that level or be added. Replacing a level costs its star or tick, unless only the title has changed.
+Otherwise it opens for play, after level 14, and allows the number of rubs that you set, which is shown at the top right of the workshop. Automatic is one more than its par. A draft of a built-in level starts automatic. A draft of one of your own starts with that level's setting, and can replace that level or be added. Replacing a level costs its star or tick, unless only the title or the rubs have changed.
 
 ## The file
 Your levels, each level's best win and the level that you're on are saved at each change, to FILE or else to `.frogs` in your home folder. If a save fails the screen says so, and the next change tries again. An empty file beside it, whose name ends in `.lock`, keeps a second game out while the first runs, and can be left there.

@@ -63,3 +63,6 @@ pub const win_far_pad = ["sdddd\r", "aaaa\r"]
 
 // From level 1, these make a table of 7 by 5 with only cotton.
 pub const widen = "e>>]]45"
+
+// From level 1, these keys make some more edits to "Far Pad" before keeping it.
+pub fn build_far_pad_with(edits: Str) -> Text { "e{edits}{build_far_pad.trim_prefix("e")}" }

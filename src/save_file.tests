@@ -7,7 +7,7 @@ import server/scenarios {
 import ./level_text
 import ./main as program
 import ./samples
-import ./player { build_far_pad, go_to, widen, win_far_pad }
+import ./player { build_far_pad, build_far_pad_with, go_to, widen, win_far_pad }
 
 fn screen(game: HostProcess) -> Text {
   var pane = tui.Pane.new(80, 24, 0)
@@ -56,8 +56,10 @@ fn with_far_pad_won() -> HostProcess {
   game
 }
 
+fn saved() -> Text { read_file("game") else panic("the game was saved") }
+
 fn edit_by_hand(before: Str, after: Str) {
-  text = read_file("game") else panic("the game was saved")
+  text = saved()
   expect text.contains(before)
   write_file("game", text.replace(before, after))
 }
@@ -100,6 +102,58 @@ test "a hand edit costs the star, and one that's refused leaves the file untouch
     before = read_file("game")
     expect refusal().contains("game: line 4: This level is refused. It can't be won in four rubs.")
     expect read_file("game") == before
+  })
+}
+
+// Far Pad with wool and silk and six rubs, won in four.
+fn with_slow_win() -> HostProcess {
+  game = start()
+  expect press(game, build_far_pad_with("2R")).contains("Par 2   Rubs left: 6 of 6")
+  for keys in ["sddd\r", "\r", "\t\r"] { _ = press(game, keys) }
+  won = press(game, "aaa\r")
+  expect won.contains("Home in 4 rubs") and marks(won) == "{no_wins}✓"
+  game
+}
+
+test "a level's six rubs and its tick outlast a kill" with scenarios {
+  on_a_machine(() => {
+    kill(with_slow_win())
+    shown = screen(start())
+    expect shown.contains("Level 15: Far Pad") and shown.contains("Rubs left: 6 of 6")
+    expect marks(shown) == "{no_wins}✓" and saved().lines().has("rubs 6")
+  })
+}
+
+test "a level that's given fewer rubs than its tick took keeps it, and opens again" with scenarios {
+  (keys, rubs) = each(("r", 3), ("rrr", 2))
+  on_a_machine(() => {
+    game = with_slow_win()
+    replaced = press(game, "e{keys}\rr")
+    expect replaced.contains("Rubs left: {rubs} of {rubs}") and marks(replaced) == "{no_wins}✓"
+    quit(game)
+    expect screen(start()) == replaced
+  })
+}
+
+test "a copy of a strict built-in level is automatic, and has no line of rubs" with scenarios {
+  on_a_machine(() => {
+    game = start()
+    expect press(game, "nne").contains("Rubs: automatic")
+    kept = press(game, "\r")
+    expect kept.contains("Level 15:") and kept.contains("Rubs left: 3 of 3")
+    expect not saved().contains("rubs")
+    original = press(game, "nnn")
+    expect original.contains("Level 3:") and original.contains("Par 2   Rubs left: 2 of 2")
+  })
+}
+
+test "making a level automatic again takes its line of rubs out of the file" with scenarios {
+  on_a_machine(() => {
+    game = start()
+    _ = press(game, build_far_pad_with("RR"))
+    expect saved().lines().has("rubs 5")
+    expect press(game, "err").contains("Rubs: automatic")
+    expect press(game, "\rr").contains("Rubs left: 3 of 3") and not saved().contains("rubs")
   })
 }
 

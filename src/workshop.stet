@@ -1,7 +1,7 @@
 // A draft on the workbench, with a cursor and all of its earlier states.
 import ./board { Direction, Square }
 import ./draft { Draft, Edit }
-import ./level { Level }
+import ./level { Level, most_rubs }
 
 pub type Workshop {
   pub readonly draft: Draft,
@@ -31,6 +31,13 @@ pub fn Workshop.apply(edit self, change: Edit) {
   @draft.apply(change) catch limit { @notice = limit.message }
   if Frozen.of(@draft) != before { @history.push(before) }
   @keep_cursor_on_table()
+}
+
+// Steps through automatic and each number of rubs. The first follows the last.
+pub fn Workshop.step_rubs(edit self, step: Int) {
+  automatic = 0
+  next = ((@draft.chosen_rubs else automatic) + step).floor_mod(most_rubs + 1)
+  @apply(:choose_rubs(if next == automatic { none } else { next }))
 }
 
 pub fn Workshop.undo(edit self) {

@@ -1,7 +1,7 @@
 // Works the workshop from the keyboard, and reads the draft back from the screen.
 import random
 import ./app { App }
-import ./player { Player, escape, go_to }
+import ./player { Player, build_far_pad_with, escape, go_to }
 import ./samples { square }
 import ./sight { Badge, Sight, Tile }
 
@@ -10,6 +10,12 @@ fn Player.draft(self) -> Draft { @app.workshop?.draft else panic("the workshop i
 fn Player.tile(edit self, column: Int, row: Int) -> Tile {
   Sight.new(@look(), @draft().board).tile(square(column, row))
 }
+
+fn Player.rubs_shown(edit self) -> Text {
+  @tap("").lines()[0].cut_text("Rubs: ").1 else panic("the setting is shown")
+}
+
+const automatic = "automatic (par + 1)"
 
 test "the draft is the level as it starts, and Esc returns to the game as it was left" {
   var player = Player { app: App.new(2) }
@@ -35,6 +41,53 @@ test "each key makes its edit" {
   expect player.tap("Dcb").contains("row 4: wood.")
   cloths = player.tap("165").lines()[20].words().list().join(" ")
   expect cloths == "Cloths 1[fur -3] 2 wool -2 3 felt -1 4 cotton +1 5 silk +2 6[vinyl +3]"
+}
+
+test "r and R go through automatic and each number of rubs, and the screen lists them" {
+  var player = Player {}
+  expect player.tap("e").contains("r R      more, fewer rubs") and player.rubs_shown() == automatic
+  (key, settings) = each(("r", "123456"), ("R", "654321"))
+  for setting in settings.char_list().map(digit => "{digit}") + [automatic] {
+    _ = player.tap(key)
+    expect player.rubs_shown() == setting
+  }
+}
+
+test "a level with two rubs refuses a third, and its par still earns the star" {
+  var player = Player {}
+  kept = player.press(build_far_pad_with("rr"))
+  expect kept.contains("Level 15: Far Pad") and kept.contains("Par 2   Rubs left: 2 of 2")
+  _ = player.press("sddd\r")
+  spent = player.press("\r")
+  expect spent.contains("Rubs left: 0 of 2") and spent.contains("No rubs left")
+  expect player.app.game.frogs()[0].square == square(1, 2)
+  expect player.press("\r") == spent
+  _ = player.press("rd\r")
+  won = player.press("aaaa\r")
+  expect won.contains("Perfect") and won.lines()[0].ends_with("★")
+}
+
+test "a draft with fewer rubs than its par isn't kept, and can be mended" {
+  var player = Player {}
+  expect player.press(build_far_pad_with("r")).contains("Not kept. It takes 2 rubs to win")
+  expect player.press("r\r").contains("Rubs left: 2 of 2")
+}
+
+test "a draft of a built-in level starts automatic" {
+  index = each(0..14)
+  var player = Player { app: App.new(index) }
+  _ = player.tap("e")
+  expect player.rubs_shown() == automatic
+}
+
+test "a draft of my level starts with its rubs, and changing them is an edit" {
+  var player = Player {}
+  before = player.press(build_far_pad_with("RR"))
+  _ = player.tap("e")
+  expect player.rubs_shown() == "5"
+  expect player.tap("r{escape}").contains("lose your edits?")
+  _ = player.tap("nu")
+  expect player.rubs_shown() == "5" and player.tap(escape) == before
 }
 
 test "an edit past a limit says why, until the next key" {
@@ -102,13 +155,15 @@ test "the screen shows the draft after any edits, and undo goes back through eac
   var player = Player { app: App.new(rng.below(14)) }
   _ = player.tap("e")
   var drafts: List<Draft> = [player.draft()]
-  keys = "wfgtABCDabcd++--123456<>[]".char_list().map(key => "{key}") + ["nNew\r"]
+  keys = "wfgtABCDabcd++--123456<>[]rrR".char_list().map(key => "{key}") + ["nNew\r"]
   for _ in 0..25 {
     arrows = List.filled_by(3, _ => "\x1b[{"ABCD".char_list()[rng.below(4)]}").join("")
     expect not player.tap(arrows + keys[rng.below(keys.size)]).contains("…")
     shown = player.draft()
     if drafts.last() != shown { drafts.push(shown) }
 
+    expect player.rubs_shown()
+      == if shown.chosen_rubs is some(count) { "{count}" } else { automatic }
     seen = Sight.new(player.look(), shown.board)
     expect shown.board.squares().count(place => seen.tile(place).cursor is not none) == 1
     for place in shown.board.squares() {

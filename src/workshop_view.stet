@@ -11,7 +11,7 @@ table surface_key(surface: Surface) -> Char {
 // Each key, with the columns and the rows that it adds.
 const size_keys: [(Char, Int, Int); 4] = [('<', -1, 0), ('>', 1, 0), ('[', 0, -1), (']', 0, 1)]
 
-const workshop_keys: [(Str, Str); 11] = [
+const workshop_keys: [(Str, Str); 12] = [
   ("Arrows", "move the cursor"),
   ("w f g t", "lay wood, foil, glass or tray"),
   ("A B C D", "put that frog here"),
@@ -21,6 +21,7 @@ const workshop_keys: [(Str, Str); 11] = [
   ("1 to 6", "cloth on or off"),
   ("< >", "narrower, wider"),
   ("[ ]", "shorter, taller"),
+  ("r R", "more, fewer rubs: 1 to 6 or automatic"),
   ("n", "type a new title"),
   ("u", "undo an edit"),
 ]
@@ -34,7 +35,15 @@ fn workshop_screen(edit app: App, palette: ColorSupport) {
     false
   })
 
-  ui.label("Workshop, on a copy of level {app.progress.level_index + 1}", style: ink.good)
+  ui.row(() => {
+    ui.label(
+      "Workshop, on a copy of level {app.progress.level_index + 1}",
+      style: ink.good,
+      width: :fill,
+    )
+    ui.label(describe_rubs(shop.draft))
+  })
+
   tip(describe_cursor(shop), app.save_failure)
   ui.row(height: :fixed(table_height), () => {
     table_panel(shop.draft.title, Picture.of_draft(shop.draft, shop.cursor, palette))
@@ -93,6 +102,8 @@ fn handle_edit_keys(edit shop: Workshop) {
     shop.apply(:resize(shop.draft.board.columns + columns, shop.draft.board.rows + rows))
   }
 
+  if ui.is_pressed(:char('r')) { shop.step_rubs(1) }
+  if ui.is_pressed(:char('R')) { shop.step_rubs(-1) }
   if ui.is_pressed(:char('n')) { shop.typed_title = "" }
   if ui.is_pressed(:char('u')) or is_backspace_pressed() { shop.undo() }
 }
@@ -108,6 +119,10 @@ fn describe_cursor(shop: Workshop) -> Text {
 
   "The table is {board.columns} by {board.rows}. "
     + "Column {here.column + 1}, row {here.row + 1}: {things.join(", ")}."
+}
+
+fn describe_rubs(shown: Draft) -> Text {
+  if shown.chosen_rubs is some(count) { "Rubs: {count}" } else { "Rubs: automatic (par + 1)" }
 }
 
 fn cloth_choices(shown: Draft) {
