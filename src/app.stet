@@ -5,6 +5,7 @@ import ./inspection
 import ./level { Level }
 import ./levels
 import ./progress { Progress, no_room_message }
+import ./save_file { Problem }
 import ./solver
 import ./turn { Move, Turn }
 import ./workshop { Workshop }
@@ -35,7 +36,7 @@ pub type App {
   pub workshop: Workshop? = none,
   pub question: Question? = none,
   // Why the last save failed, if it did.
-  pub save_failure: Text? = none,
+  pub save_failure: Problem? = none,
 }
   // The game is of the level that's open, so a win can't be noted for another puzzle.
   claim @game.level == @progress.current()

@@ -27,7 +27,7 @@ data Sitting { app: App, file: SaveFile }
 
 fn Sitting.save(edit self) {
   @app.save_failure = none
-  @file.save(@app.progress) catch problem { @app.save_failure = problem.reason }
+  @file.save(@app.progress) catch problem { @app.save_failure = problem }
 }
 
 // Takes over the terminal, runs the view until it ends, and then puts the terminal back.
@@ -66,7 +66,7 @@ fn play(path: Path) -> u8 {
 
   // There won't be a next change to try again with.
   if sitting.app.save_failure is not none { sitting.save() }
-  if sitting.app.save_failure is some(reason) { _ = report(path, "not saved: {reason}") }
+  if sitting.app.save_failure is some(problem) { _ = report(path, "not saved: {problem.reason}") }
 
   match ending {
     :quit => 0

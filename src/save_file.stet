@@ -19,13 +19,12 @@ fn LockHolder.hold(edit self, take lock: io.Lock) { @lock = lock }
 
 fn LockHolder.is_holding(self) -> Bool { @lock is not none }
 
-pub data Problem { reason: Text }
+// `needs_new_start` says that there's no use in trying again until the file is opened afresh.
+pub data Problem { reason: Text, needs_new_start: Bool = false }
 
 const in_use = Problem { reason: "another game is using it" }
 
-const edited = Problem {
-  reason: "it was edited while the game was running, and only a restart can load that",
-}
+const edited = Problem { reason: "it was edited while the game was running", needs_new_start: true }
 
 fn problem(failure: io.Error) -> Problem { Problem { reason: "{failure.reason}" } }
 

@@ -47,6 +47,8 @@ fn refusal(file: Str = "game") -> Text {
 
 fn marks(shown: Str) -> Text { shown.lines()[0].words().list()[5..].join("") }
 
+fn tip(shown: Str) -> Text { shown.lines()[1..3].join(" ").words().list().join(" ") }
+
 const no_wins = "·".repeat(14)
 
 fn with_far_pad_won() -> HostProcess {
@@ -255,6 +257,7 @@ test "after a save fails play goes on, and the next change saves everything" wit
     set_disk_fault(each(:full, :error))
     won = press(game, "sdddd\r")
     expect won.contains("Saving to the file failed") and marks(won).starts_with("★")
+    expect tip(won).ends_with("The next change will try again.")
     expect press(game, "e").contains("Saving to the file failed")
     _ = press(game, "\x1b")
     set_disk_fault(:ok)
@@ -300,6 +303,25 @@ test "a level that's pasted in while the game runs isn't written over" with scen
   })
 }
 
+test "after an edit the screen says that nothing more is saved, and the file stays in use"
+    with scenarios {
+  on_a_machine(() => {
+    game = start()
+    _ = press(game, "n")
+    pasted = saved() + over_the_foil
+    write_file("game", pasted)
+    for keys in ["n", "r", "n", "e"] {
+      expect tip(press(game, keys))
+        == "Saving to the file failed: it was edited while the game was running. "
+          + "Nothing more will be saved until you quit and start the game again."
+    }
+
+    expect refusal().contains("another game is using it")
+    quit(game)
+    expect saved() == pasted and not (game.stderr() + game.terminal_output()).contains("a restart")
+  })
+}
+
 fn two_states() -> (Progress, Progress) {
   var earlier = Progress.new()
   earlier.add(samples.far_pad())
@@ -336,5 +358,5 @@ test "a link to a file that's in use is in use too"
     with Locks = LockHolder {}, Fs, Disk, FileInfo, FileControl = FakeDisk.new() {
   _ = open("game")
   file_details.make_symlink("game", "link")
-  expect open("link") fails Problem { reason: "another game is using it" }
+  expect open("link") fails Problem { reason: "another game is using it", .. }
 }

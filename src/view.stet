@@ -11,6 +11,7 @@ import ./ink { words }
 import ./level { Level }
 import ./picture { Picture }
 import ./rules_page
+import ./save_file { Problem }
 import ./scene { Piece }
 import ./turn { Cloth, Turn }
 import ./workshop { Workshop }
@@ -203,14 +204,20 @@ fn header(app: App) {
   })
 }
 
-fn tip(text: Str, save_failure: Text?) {
+fn tip(text: Str, save_failure: Problem?) {
   ui.column(height: :fixed(2), () => match save_failure {
     none => ui.text(text)
-    some(reason) => ui.text(
-      "Saving to the file failed: {reason}. The next change will try again.",
-      style: ink.warning,
-    )
+    some(problem) =>
+      ui.text("Saving to the file failed: {problem.reason}. {outlook(problem)}", style: ink.warning)
   })
+}
+
+fn outlook(problem: Problem) -> Str {
+  if problem.needs_new_start {
+    "Nothing more will be saved until you quit and start the game again."
+  } else {
+    "The next change will try again."
+  }
 }
 
 fn tabletop(app: App, palette: ColorSupport) {
