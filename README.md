@@ -59,7 +59,9 @@ A draft is refused, with the reason, if:
 Otherwise it opens for play, after level 14, and allows the number of rubs that you set, which is shown at the top right of the workshop. Automatic is one more than its par. A draft of a built-in level starts automatic. A draft of one of your own starts with that level's setting, and can replace that level or be added. Replacing a level costs its star or tick, unless only the title or the rubs have changed.
 
 ## The file
-Your levels, each level's best win and the level that you're on are saved at each change, to FILE or else to `.frogs` in your home folder. If a save fails the screen says so, and the next change tries again. But if the file is edited while the game runs, the edit is left alone, and nothing more is saved until you quit and start the game again. An empty file beside it, whose name ends in `.lock`, keeps a second game out while the first runs, and can be left there.
+Your levels, each level's best win and the level that you're on are saved at each change, to FILE or else to `.frogs` in your home folder. If a save fails the screen says so, and the next change tries again. But if the file is edited while the game runs, the edit is left alone, and nothing more is saved until you quit and start the game again.
+
+A second game on a file that's in use exits 1, by whatever path or symbolic link it names the file. The lock is an empty folder in /tmp, whose name begins with `frogs-lock-`, and can be left there. It keeps out games on the same computer, but not one that has a different /tmp. Those folders and the game's file are all that the program may read or edit. A `.lock` file that an earlier version left beside your file can be deleted.
 
 To add a friend's level, quit the game and paste it at the end of the file. A level is written like this:
 

@@ -3,6 +3,5 @@ stet 55 sha384:26ddffcae810c9e652173bd82c143449b901fbec22662ef3d37be99e9c436ea6b
 // All that this program may access. If its code needs more, stet check says what to add.
 limits src/main.stet
   may run nothing
-  // It edits only FILE or $HOME/.frogs, and a lock beside it. A limit can't name a file beside $1.
-  may edit anything
+  may edit $1, $HOME/.frogs, /tmp/frogs-lock-*
   only src/save_file.stet, test/run.stet may use files

@@ -50,10 +50,23 @@ pub fn open(path: Path) -> (SaveFile, Progress) fails Problem {
   (SaveFile { path, own_contents: Set.of([contents]) }, progress)
 }
 
-// A save puts a new file in the old one's place, so the lock is on another, beside it. It goes by
-// where a link leads, so that every name for the file has the same lock.
+// A save or an editor puts a new file in the old one's place, so the lock is on something else. The
+// limits can't name a file beside it, and two games may have different homes, so that's in /tmp.
+// It's a folder, since any user can lock one of those.
 fn take_lock(path: Path) fails io.Error {
-  Locks.hold(io.lock("{file_details.resolve_link(path)}.lock", wait: 0s))
+  marker: Path = "/tmp/frogs-lock-{identity(path)}/"
+  io.make_folders(marker, durable: false)
+  Locks.hold(io.lock(marker, wait: 0s))
+}
+
+// This is the same for every path or link that leads to the file, even while the file is missing.
+fn identity(path: Path) -> Text fails io.Error {
+  file_details.with_parent(file_details.resolve_link(path), (folder, name) => {
+    found = file_details.metadata_of(folder)
+
+    // The lock's own name has to fit in 255 bytes.
+    "{found.device}-{found.inode}-{name.first_bytes(200)}"
+  })
 }
 
 // Replaces the whole file or none of it, and never an edit that the game hasn't read.
@@ -71,7 +84,7 @@ pub fn SaveFile.save(edit self, progress: Progress) fails Problem {
   @own_contents = Set.of([contents])
 }
 
-// The lock's file may have been impossible to make at the start, or have been removed since.
+// The lock's folder may have been impossible to make at the start, or have been removed since.
 fn renew_lock(path: Path) fails Problem {
   take_lock(path) catch e {
     if e.reason != :busy { fail problem(e) }

@@ -360,3 +360,31 @@ test "a link to a file that's in use is in use too"
   file_details.make_symlink("game", "link")
   expect open("link") fails Problem { reason: "another game is using it", .. }
 }
+
+test "a file is in use by any path, even once it's replaced, and its namesake elsewhere isn't"
+    with Locks = LockHolder {}, Fs, Disk, FileInfo, FileControl = FakeDisk.new() {
+  io.make_folders("mine")
+  file_details.make_symlink("mine", "linked")
+  file_details.make_symlink("mine/game", "link")
+  var file = open("mine/game").0
+  if each(true, false) {
+    file.save(Progress.new())
+    io.save("mine/game", over_the_foil)
+  }
+
+  others: List<Path> = ["link", "linked/game", "/here/mine/game", "mine/../mine/game"]
+  for other in others {
+    expect open(other) fails Problem { reason: "another game is using it", .. }
+  }
+
+  expect open("game").1 == Progress.new()
+}
+
+test "a file with the longest name is locked and saved, and nothing is left beside it"
+    with Locks = LockHolder {}, Fs, Disk, FileInfo, FileControl = FakeDisk.new() {
+  name = "x".repeat(255)
+  var file = open(system.any_path(name)).0
+  file.save(Progress.new())
+  expect open(system.any_path(name)) fails Problem { reason: "another game is using it", .. }
+  expect io.list_names(".") == [name]
+}

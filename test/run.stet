@@ -2,6 +2,7 @@
 //
 // Keep this to starting, a key or two and quitting. Test whole screens with a ui.Session.
 import exec
+import file_details
 import io
 import net
 import settings
@@ -36,18 +37,25 @@ const slow_level = """
 
   """
 
-// Starts a game on the file `game`, lets `keys` play it, and then quits.
-fn play<E>(keys: fn(net.Conn, edit tui.Pane) fails E) {
+fn start_game(file: Str) -> exec.Child {
   program = settings.program("PROGRAM") else panic("PROGRAM isn't set")
   options = exec.Start {
     input: :terminal,
     output: :terminal,
+    error: :terminal,
     rows: 24,
     columns: 80,
     input_permit: exec.any_input(),
   }
 
-  :started(child) = exec.start("{program} game", options) else panic("it didn't start")
+  :started(child) =
+    exec.start("{program} {exec.any_argument(file)}", options) else panic("it didn't start")
+  child
+}
+
+// Starts a game on the file `game`, lets `keys` play it, and then quits.
+fn play<E>(keys: fn(net.Conn, edit tui.Pane) fails E) {
+  child = start_game("game")
   terminal = Exec.stream(child, :input) else panic("it has no terminal")
   var screen = tui.Pane.new(80, 24, 0)
   keys(terminal, edit screen)
@@ -58,15 +66,33 @@ fn play<E>(keys: fn(net.Conn, edit tui.Pane) fails E) {
   if not exec.wait_for_end(child) is :exited(0) { panic("it didn't end cleanly") }
 }
 
+// Only the built program is held to the limits in package.stet, which have to allow its lock.
+fn check_refused(file: Str) {
+  child = start_game(file)
+  terminal = Exec.stream(child, :input) else panic("it has no terminal")
+  var screen = tui.Pane.new(80, 24, 0)
+  wait_for(terminal, edit screen, "another game is using it")
+  if not exec.wait_for_end(child) is :exited(1) { panic("a second game didn't exit 1") }
+}
+
 fn main() {
+  file_details.make_symlink("game", "link")
   play((terminal, edit screen) => {
     wait_for(terminal, edit screen, "First Hop")
+    check_refused("link")
     terminal.add("sdddd\r".bytes)
     wait_for(terminal, edit screen, "Home in 1 rub")
 
     // A hint on the last level is the most work that any key causes on a built-in level.
     terminal.add("ph".bytes)
     wait_for(terminal, edit screen, "You're 4 rubs from home")
+
+    // Like many editors, this puts a new file in the old one's place.
+    io.save("game", io.read_text("game") + "\n")
+    terminal.add("n".bytes)
+    wait_for(terminal, edit screen, "until you quit and start the game again")
+    check_refused("game")
+    check_refused("link")
   })
 
   // The fullest and slowest file, pasted after what that game saved.
