@@ -34,6 +34,7 @@ const slow_level = """
   pad C at 7 2
   frog D at 5 3 charge 0
   pad D at 5 3
+  rubs 6
 
   """
 
@@ -108,5 +109,9 @@ fn main() {
     if Clock.monotonic() - start > 2s { panic("the check took over two seconds") }
     terminal.add("r".bytes)
     wait_for(terminal, edit screen, "Level 15: Slow")
+
+    // The deepest search is a hint with five rubs left, and this is the slowest first move for it.
+    terminal.add("ss\t\rh".bytes)
+    wait_for(terminal, edit screen, "You're 5 rubs from home")
   })
 }
