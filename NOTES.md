@@ -2,7 +2,7 @@
 
 ## Open questions
 - **Does a level lose its tick if it's given fewer rubs than the tick took?** No, since the puzzle is the same (rule 10). So the file may hold a win of up to six rubs for any level of mine, whatever it allows now.
-- **Is "my second game" one on the same computer?** It's taken to be. A limit can't name a file beside FILE, so the lock is in /tmp, and a game on another computer or in a container doesn't see it. Neither would write over the other's saves. The alternative is the old lock beside the file, with access to edit anything.
+- **Is "my second game" one on the same computer?** It's taken to be. A limit can't name a file beside FILE, so the lock is in /tmp, and a game on another computer or in a container doesn't see it. Neither would write over the other's saves. Another user of the computer could also take the lock first, as `stet check` warns, and so keep me out or make my saves fail. The alternative is the old lock beside the file, with access to edit anything.
 
 ## Rules that must always hold
 1. Charge never appears or vanishes, except when I rub the rod or something is grounded on the tray.
@@ -56,7 +56,7 @@
 - A title's characters are counted as Unicode code points. Spaces count, and control characters and marks that change the direction of text aren't printable.
 - Deleting a level opens the one that moves up into its place, or the one before it if it was the last.
 - A file that doesn't say which level I'm on opens on the first of mine, or on level 1 if I have none. If the level that I was on has been taken out by hand, it opens the one with that number, or else the last.
-- A file in a folder that's missing or can't be written still opens, and its saves fail. A file in a missing folder can't be marked as in use.
+- A file in a folder that's missing or can't be written still opens, and its saves fail. A file in a missing folder can't be marked as in use. Saves also fail if the lock can't be made in /tmp.
 - If the file is edited while a game runs on it, the game won't write over the edit or merge with it, so whatever is won or built after that is lost on quitting. The screen says that nothing more will be saved until I quit and start the game again. Saving does go on if the edit is taken back exactly, or the file is deleted.
 - While saves are failing, the message takes the place of the level's tip.
 - A file is damaged if it says twice which level is open, or has a win in fewer rubs than the par, in more than a built-in level allows, or in more than six.

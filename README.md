@@ -61,7 +61,7 @@ Otherwise it opens for play, after level 14, and allows the number of rubs that 
 ## The file
 Your levels, each level's best win and the level that you're on are saved at each change, to FILE or else to `.frogs` in your home folder. If a save fails the screen says so, and the next change tries again. But if the file is edited while the game runs, the edit is left alone, and nothing more is saved until you quit and start the game again.
 
-A second game on a file that's in use exits 1, by whatever path or symbolic link it names the file. The lock is an empty folder in /tmp, whose name begins with `frogs-lock-`, and can be left there. It keeps out games on the same computer, but not one that has a different /tmp. Those folders and the game's file are all that the program may read or edit. A `.lock` file that an earlier version left beside your file can be deleted.
+A second game on a file that's in use exits 1, by whatever path or symbolic link it names the file. The lock is an empty folder in /tmp, whose name begins with `frogs-lock-`, and can be left there. It keeps out games on the same computer, but not one that has a different /tmp. Those folders, FILE and `.frogs` are all that the program may read or edit. A `.lock` file that an earlier version left beside your file can be deleted.
 
 To add a friend's level, quit the game and paste it at the end of the file. A level is written like this:
 
@@ -99,7 +99,7 @@ These hold on any table, for any turn that runs to its end.
 
 These hold of the levels and wins that a running game has in memory.
 - **Stars.** A move changes no best win but that of the level in play, and only by winning it. Adding a level changes no other level or win, and is refused just when there are twelve. Replacing one changes no other, and keeps its win just when the table, frogs, pads and cloths are the same. Deleting one leaves the others in order, each with its own win.
-- **Drafts.** An edit that's refused leaves the draft alone. A level that's kept has just the draft's title, table, cloths, frogs and pads, has each pad on a wooden square of its own, and allows one more rub than its par. Which drafts are refused, and that the par is right, are only tested.
+- **Drafts.** An edit that's refused leaves the draft alone, and only choosing the rubs changes them. A level that's kept has just the draft's title, table, cloths, frogs and pads, has each pad on a wooden square of its own, and allows just the rubs that the draft sets, or one more than its par if they're automatic, and never fewer than its par. Which drafts are refused, and that the par is right, are only tested.
 
 The proofs stop before the screen, the keyboard, the file and the solver. They take as given where the table ends, which surface is on each square, and each cloth's charge. They don't show that the program never panics or always finishes.
 
@@ -111,14 +111,14 @@ A level has a pad for each frog and at least one cloth, and its frogs start on s
 - Every level can be won in its par and no sooner, and the solver behind the hints is right in every position that can be reached. Both are compared with trying every move, on the built-in levels. So are the par of random drafts, and the verdict that one can't be won in four rubs.
 - The screen is read back and compared with the rules: each square's surface, pad, frog, ghost, arrows, rod, cursor and sparks, and the list of hops, what was wiped off, the totals, the cloths, the rubs left and how the status line begins. That covers every move at each step of one win of each built-in level, every frame of that win, random games on those and on random levels, and each mix of hops that can enter one square.
 - The figures on the screen add up from each turn to the next, in random games with undo and restart.
-- The list of hops and the totals fit an 80 by 24 screen, and every charge fits its badge, for every move in every position that the built-in levels can reach. For any other level, every way that four frogs and the rod could share charge in five rubs is tried: a charge has one digit, and a hop fits one row once the word "pool" is left out, as it is when the list wouldn't fit otherwise.
+- The list of hops and the totals fit an 80 by 24 screen, and every charge fits its badge, for every move in every position that the built-in levels can reach. For any other level, every way that four frogs and the rod could share charge in six rubs is tried: a charge has one digit, and a hop fits one row once the word "pool" is left out, as it is when the list wouldn't fit otherwise.
 - Text stands out from its background with 16, 256 or full colors, on a light or a dark terminal, for every move at each step of one win of each built-in level, and in the workshop. Messages in the terminal's own green and yellow are left to its theme.
 - The half second after the hopping, to the millisecond, and that another key ends it and a skip has none.
 - The keys, in each form that terminals send them, and that any key but Ctrl-C and Ctrl-Z closes the page of rules and does nothing else. Alt with a key arrives as two keys, Esc and then that key.
 - The lit row and column and the stars, including a win of the whole game from the keyboard.
 - The workshop's keys, limits, questions and refusals, that its screen shows the draft after random edits, and that undo goes back through each.
-- The file reads back as it was written, and each win stays with its puzzle when levels are shuffled, cut or renamed by hand. Damage is refused with its line.
-- On a simulated machine: a kill, a full or failing disk, a power cut at each step of a save, several games on one file, and an edit while the game runs.
-- The built program checks the slowest level that a search could find within two seconds. A release build takes about 0.03 s.
+- The file reads back as it was written, with each level's rubs, and one from before rubs could be set opens as it did. Each win stays with its puzzle when levels are shuffled, cut or renamed by hand, or given fewer rubs than the win took. Damage is refused with its line.
+- On a simulated machine: a kill, a full or failing disk, a power cut at each step of a save, several games on one file, and an edit while the game runs. The built program refuses a second game too, through a link and after an edit.
+- The built program checks the slowest level that a search could find within two seconds. A release build takes about 0.03 s. With six rubs, the slowest hint on that level takes about a second.
 
 Only a reader can check that the levels' tips and the page of rules describe the rules correctly.
