@@ -88,20 +88,23 @@ If the file can't be read, is damaged or holds a level that the workshop would r
 
 ## What's proved
 These hold on any table, for any turn that runs to its end.
-- **Charge.** In a turn, the total on the frogs and the rod changes only by the rub and by grounding. Over a whole game, the frogs hold what they began with and what the rubs gave, less what the tray took and what was left on the rod. A turn's total is the total of the turn before, less what the game counts as wiped off the rod, plus the cloth's charge, less what was grounded. That the panel shows those figures is only tested.
-- **Sharing.** After every hop, everything that a chain of touches joins to the frog that landed gets an equal share, that frog gets the remainder, and nothing else changes. The tray takes it all just when the chain reaches it. Touching means side by side, and either metal to metal, or piece to piece with neither on glass.
-- **Direction.** Every hop is one square along the rod's line: away for a like charge, and closer otherwise.
-- **Number and order.** A turn has a beat for each unit of the rub. In a beat each frog hops at most once, the earliest letter that can hop goes first, and the beat lasts until no frog that's still waiting can hop. So no frog hops more often than the rub has units, and one hops less only if at some point it was blocked or not driven.
+- **Charge.** A turn's total, on the frogs and the rod, is the total of the turn before, less what was wiped off the rod, plus the cloth's charge, less what was grounded. Over a whole game, the frogs hold what they began with and what the rubs gave, less what the tray took and what was left on the rod.
+- **Sharing.** When a frog lands, it shares equally with everything that it touches, directly or through a chain of touches, and keeps the remainder. No other charge changes. The tray takes it all just when the chain reaches it. Two metal squares touch if they're side by side. So do two frogs, or a frog and the rod, unless one is on glass.
+- **Direction.** Every hop is one square along the rod's row or column: away for a like charge, and closer otherwise.
+- **Number and order.** A turn has a round of hops for each unit of the rub. In a round each frog hops at most once, the earliest letter that can hop goes first, and the round lasts until none of the rest can hop. So a frog hops once for each unit, or fewer times if it was blocked, out of line, or the rod had no charge left.
 - **Safety.** No frog is lost, falls off the table, or lands on another frog or the rod.
-- **Moves.** A move is accepted just when the level isn't won, a rub is left, the level has the cloth, the rod has room and some frog would hop. The turn that's committed, and handed over to be acted out, is the turn that was previewed. A refused move costs nothing.
+- **Moves.** A move is accepted just when the level isn't won, a rub is left, the level has the cloth, the rod has room and some frog would hop. The turn that's played is the turn that was previewed. A refused move costs nothing.
 - **History.** Each turn of a game starts where the one before it ended. Undo takes back just the last turn and returns its rub, restart brings back the level's frogs and all of its rubs, and asking for a hint leaves the game as it was.
 - **Winning.** You never get more rubs than the level allows, and a level is won just when every frog is on its own pad.
 
-These hold of the levels and wins that a running game has in memory.
-- **Stars.** A move changes no best win but that of the level in play, and only by winning it. Adding a level changes no other level or win, and is refused just when there are twelve. Replacing one changes no other, and keeps its win just when the table, frogs, pads and cloths are the same. Deleting one leaves the others in order, each with its own win.
-- **Drafts.** An edit that's refused leaves the draft alone, and only choosing the rubs changes them. A level that's kept has just the draft's title, table, cloths, frogs and pads, has each pad on a wooden square of its own, and allows just the rubs that the draft sets, or one more than its par if they're automatic, and never fewer than its par. Which drafts are refused, and that the par is right, are only tested.
+These hold of your levels and wins while the game runs.
+- **Stars.** A move can change only the best win of the level in play, and only by winning it. That a win does earn its star or tick, and that a worse win doesn't take a star away, are only tested.
+- **Your levels.** Adding a level changes no other level or win, and is refused just when you have twelve. Replacing one changes no other, and keeps its win just when the table, frogs, pads and cloths are the same. Deleting one leaves the others in order, each with its own win.
+- **Drafts.** An edit that's refused leaves the draft alone, and no edit changes the number of rubs except setting it. A draft that passes the check makes a level with just its title, table, cloths, frogs and pads, and each pad on a wooden square of its own. That level allows just the rubs that you set, or one more than its par if they're automatic, and never fewer than its par. Which drafts are refused, and that the par is right, are only tested.
 
-The proofs stop before the screen, the keyboard, the file and the solver. They take as given where the table ends, which surface is on each square, and each cloth's charge. They don't show that the program never panics or always finishes.
+The workshop's steps are proved one at a time. It's only tested that a draft starts as a copy of its level, that undo takes back an edit, and that the level which is then added, replaced or deleted is the one that you chose.
+
+Nothing is proved of the screen, the keyboard, the file or the solver, so it's only tested that you see these figures, and that levels, rubs and stars come back at the next start. The proofs take as given where the table ends, which surface is on each square, and each cloth's charge. They don't show that the program never panics or always finishes.
 
 ## What's checked as it runs
 A level has a pad for each frog and at least one cloth, and its frogs start on separate squares of a rectangular table. A level that breaks this, like an index out of range or an overflow, is a panic and not a wrong answer.
