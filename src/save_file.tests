@@ -322,6 +322,95 @@ test "after an edit the screen says that nothing more is saved, and the file sta
   })
 }
 
+// Returns what the game printed after its line about not saving, or none if it had no such line.
+fn printed(game: HostProcess) -> Text? {
+  output = game.terminal_output().replace("\r\n", "\n")
+  message = try output.cut_text("not saved: ").1
+  try message.cut('\n').1
+}
+
+fn far_pad_text(rubs: Int? = none) -> Text { level_text.write(samples.far_pad(rubs: rubs)) }
+
+// Leaves the game on level 1, after a paste that stops it from saving.
+fn with_level_pasted() -> HostProcess {
+  game = start()
+  _ = press(game, "n")
+  write_file("game", saved() + over_the_foil)
+  _ = press(game, "p")
+  game
+}
+
+test "q asks before it loses a level and a star, and the level is printed to be pasted back"
+    with scenarios {
+  on_a_machine(() => {
+    game = with_level_pasted()
+    pasted = saved()
+    _ = press(game, "sdddd\r")
+    before = press(game, build_far_pad_with("RR"))
+    expect press(game, "q").contains("Quit and lose unsaved levels and wins?")
+    expect press(game, " ") == before and before.contains("Level 15: Far Pad")
+    game.type_text("qy")
+    expect game.wait_for_exit(5s) == 0 and saved() == pasted
+    expect printed(game) == "\n{far_pad_text(rubs: 5)}"
+
+    write_file("game", pasted + (printed(game) else ""))
+    next = start()
+    expect press(next, "ppp").contains("Level 15: Over the Foil")
+    shown = press(next, "n")
+    expect shown.contains("Level 16: Far Pad") and shown.contains("Par 2   Rubs left: 5 of 5")
+  })
+}
+
+test "q doesn't ask if only my place is unsaved" with scenarios {
+  on_a_machine(() => {
+    game = with_level_pasted()
+    quit(game)
+    expect printed(game) == ""
+  })
+}
+
+test "q asks before it loses a win" with scenarios {
+  on_a_machine(() => {
+    game = with_level_pasted()
+    _ = press(game, "sdddd\r")
+    expect press(game, "q").contains("Quit and lose unsaved wins?")
+    game.type_text("y")
+    expect game.wait_for_exit(5s) == 0 and printed(game) == ""
+  })
+}
+
+test "Ctrl-C doesn't ask, but prints the level that wasn't saved" with scenarios {
+  on_a_machine(() => {
+    game = with_level_pasted()
+    _ = press(game, build_far_pad)
+    game.type_text("\x03")
+    expect game.wait_for_exit(5s) == 130 and printed(game) == "\n{far_pad_text()}"
+  })
+}
+
+fn rename(from: Path, to: Path) {
+  scenarios.main_host().run_function(() => io.rename(from, to))
+}
+
+test "q asks in any window while the folder is away, and saves once it's back" with scenarios {
+  on_a_machine(() => {
+    write_file("mine/note", "")
+    game = start("mine/game")
+    _ = press(game, "n")
+    rename("mine", "away")
+    _ = press(game, "p{build_far_pad}")
+    for (columns, rows) in [(80, 24), (60, 20)] {
+      game.resize(columns, rows)
+      expect press(game, "q").contains("Quit and lose unsaved levels?")
+      _ = press(game, " ")
+    }
+
+    rename("away", "mine")
+    quit(game)
+    expect printed(game) is none and screen(start("mine/game")).contains("Level 15: Far Pad")
+  })
+}
+
 fn two_states() -> (Progress, Progress) {
   var earlier = Progress.new()
   earlier.add(samples.far_pad())
