@@ -7,7 +7,7 @@ import server/scenarios {
 import ./level_text
 import ./main as program
 import ./samples
-import ./player { build_far_pad, build_far_pad_with, go_to, widen, win_far_pad }
+import ./player { Player, build_far_pad, build_far_pad_with, go_to, widen, win_far_pad }
 
 fn screen(game: HostProcess) -> Text {
   var pane = tui.Pane.new(80, 24, 0)
@@ -408,6 +408,98 @@ test "q asks in any window while the folder is away, and saves once it's back" w
     rename("away", "mine")
     quit(game)
     expect printed(game) is none and screen(start("mine/game")).contains("Level 15: Far Pad")
+  })
+}
+
+type Step = next | previous | win | keep(is_renamed: Bool, replaces: Bool) | delete | break_or_mend
+type Trouble = edited_file | missing_folder | full_disk
+type Place = playing | workshop | small_window
+
+// There are only two titles, so that levels are often alike.
+fn keys_for(step: Step, progress: Progress) -> Text {
+  match step {
+    :next => "n"
+    :previous => "p"
+    :win => "r" + "h\r".repeat(progress.current().par)
+    :keep(is_renamed, replaces) => {
+      answer = if not progress.is_on_own_level() { "" } else if replaces { "r" } else { "a" }
+      "en{if is_renamed { "Other" } else { "First Hop" }}\r\r{answer}"
+    }
+    :delete => "xy"
+    :break_or_mend => ""
+  }
+}
+
+fn set_trouble(trouble: Trouble, is_on: Bool) {
+  match trouble {
+    :edited_file => {
+      text = read_file("mine/game") else panic("the game was saved")
+      write_file("mine/game", if is_on { text + "\n" } else { text[..text.size - 1] })
+    }
+    :missing_folder => if is_on { rename("mine", "away") } else { rename("away", "mine") }
+    :full_disk => set_disk_fault(if is_on { :full } else { :ok }, optional: true)
+  }
+}
+
+// Each level with its best win, from the fewest rubs up. No win counts as 99 rubs.
+fn records(progress: Progress) -> List<(Size, Text)> {
+  List
+    .filled_by(progress.level_count(), index => {
+      (progress.bests[index] else 99, "{index < 14}{level_text.write(progress.level(index))}")
+    })
+    .sorted()
+}
+
+// Says whether each level that I had is there, with a win that's as good, and none does for two.
+fn is_all_in(had: Progress, found: Progress) -> Bool {
+  var left = records(found)
+  for (rubs, level) in records(had) {
+    at = left.find_where(record => record.1 == level) else return false
+    if left.remove(at).0 > rubs { return false }
+  }
+
+  true
+}
+
+test "q asks just when a level or a win isn't in the file, and then prints just those levels" (
+  earlier: [Step; 3],
+  later: [Step; 5],
+  trouble: Trouble,
+  place: Place,
+) with scenarios {
+  on_a_machine(() => {
+    write_file("mine/game", "open 1\n")
+    game = start("mine/game")
+
+    // This one gets the same keys, to show what the game holds.
+    var player = Player {}, is_troubled = false
+    for step in earlier[..] + [:break_or_mend] + later[..] {
+      if step == :break_or_mend {
+        is_troubled = not is_troubled
+        set_trouble(trouble, is_troubled)
+      }
+
+      keys = keys_for(step, player.app.progress)
+      _ = (press(game, keys), player.press(keys))
+    }
+
+    if place == :workshop { _ = press(game, "e") }
+    if place == :small_window { game.resize(60, 20) }
+    _ = press(game, "q")
+    has_asked = game.exit_code() is none
+    if has_asked { game.type_text("y") }
+    expect game.wait_for_exit(5s) == 0
+
+    had = copy player.app.progress
+    text = read_file("mine/game") else read_file("away/game") else panic("the file is somewhere")
+    found = progress_text.read(text)
+    expect has_asked != is_all_in(had, found)
+
+    pasted = progress_text.read(text + (printed(game) else ""))
+    for level in had.own + pasted.own {
+      copies = [had, found, pasted].map(each => each.own.count(other => other == level))
+      expect copies[2] == max(copies[0], copies[1])
+    }
   })
 }
 
