@@ -19,6 +19,7 @@
 12. The built-in levels never change.
 13. A level with a number of rubs set gives me just that many, today and when I next start the game.
 14. A file from before rubs could be set opens with the same levels, rubs, stars and ticks.
+15. `q` never loses a level, a win or an edit without asking.
 
 ## Other rules
 - Glass insulates. A frog or the rod on a mat touches nothing, not even a frog on the next square, so it keeps its charge.
@@ -41,7 +42,7 @@
 - For half a second after the hopping ends by itself, Enter and Space do nothing, and pressing them doesn't lengthen that wait. Any other key does its usual job at once, and ends the wait. There's no wait after hopping that a key skipped.
 - Every key closes the page of rules and does nothing else, except that Ctrl-C ends the program, and Ctrl-Z suspends it and leaves the page open.
 - Alt with a key is two keys, Esc and then that key. So Alt-u closes the page of rules and then undoes, and Alt-Enter ends the hopping or its wait and then acts as Enter.
-- In a window smaller than 80 by 24 the game waits, and only q works. It still asks first if I'd lose edits.
+- In a window smaller than 80 by 24 the game waits, and only q works. It still asks first if I'd lose edits, a level or a win.
 - A puzzle is a level's table, frogs, pads and cloths. The order of the cloths doesn't count, and nor does the number of rubs.
 - Two levels with the same puzzle don't share a star. Each has its own best win, so a copy of a level that has a star starts without one. But if a hand edit removes or changes one of two such twins, its win goes to the other, since that puzzle earned it.
 - Frogs side by side don't touch at the start if one is on glass, as in play, so the workshop accepts them.
@@ -57,7 +58,8 @@
 - Deleting a level opens the one that moves up into its place, or the one before it if it was the last.
 - A file that doesn't say which level I'm on opens on the first of mine, or on level 1 if I have none. If the level that I was on has been taken out by hand, it opens the one with that number, or else the last.
 - A file in a folder that's missing or can't be written still opens, and its saves fail. A file in a missing folder can't be marked as in use. Saves also fail if the lock can't be made in /tmp.
-- If the file is edited while a game runs on it, the game won't write over the edit or merge with it, so whatever is won or built after that is lost on quitting. The screen says that nothing more will be saved until I quit and start the game again. Saving does go on if the edit is taken back exactly, or the file is deleted.
+- If the file is edited while a game runs on it, the game won't write over the edit or merge with it, so whatever is won or built after that isn't saved. The screen says that nothing more will be saved until I quit and start the game again. Saving does go on if the edit is taken back exactly, or the file is deleted.
 - While saves are failing, the message takes the place of the level's tip.
 - A file is damaged if it says twice which level is open, or has a win in fewer rubs than the par, in more than a built-in level allows, or in more than six.
-- If the last save failed, quitting tries once more, and says so if that fails too.
+- A level is unsaved if the game's last save has no level just like it, in title and rubs too, or has fewer of them. So a level that I replaced is printed in its new form, and pasting it back adds it beside the old one. Wins aren't printed.
+- One question covers all that quitting would lose. On the page of rules and in a title, q is an ordinary key.

@@ -26,7 +26,7 @@ Before you commit, the preview draws an arrow for every hop, and a ghost such as
 | e | Open the workshop on a copy of the level |
 | x | Delete the level, if it's one of yours |
 | ? | Show the rules |
-| q | Quit |
+| q | Quit. It asks first if you'd lose a level or a win |
 
 Enter or Space also skips the hopping. In case you're just too late, they do nothing for half a second after it ends by itself.
 
@@ -60,6 +60,8 @@ Otherwise it opens for play, after level 14, and allows the number of rubs that 
 
 ## The file
 Your levels, each level's best win and the level that you're on are saved at each change, to FILE or else to `.frogs` in your home folder. If a save fails the screen says so, and the next change tries again. But if the file is edited while the game runs, the edit is left alone, and nothing more is saved until you quit and start the game again.
+
+If the last save failed, `q` tries once more. If you'd still lose a level or a win, it says so and asks, and only `y` quits. It doesn't ask about a deletion or the level that you're on, and Ctrl-C never asks. Either way, a game that ends unsaved says "not saved" on standard error, and then prints each of your levels that wasn't saved, for you to paste back.
 
 A second game on a file that's in use exits 1, by whatever path or symbolic link it names the file. The lock is an empty folder in /tmp, whose name begins with `frogs-lock-`, and can be left there. It keeps out games on the same computer, but not one that has a different /tmp. Those folders, FILE and `.frogs` are all that the program may read or edit. A `.lock` file that an earlier version left beside your file can be deleted.
 

@@ -4,7 +4,7 @@ import ./game { Game }
 import ./inspection
 import ./level { Level }
 import ./levels
-import ./progress { Progress, no_room_message }
+import ./progress { Progress, Unsaved, no_room_message }
 import ./save_file { Problem }
 import ./solver
 import ./turn { Move, Turn }
@@ -19,8 +19,11 @@ const reaction_time = 500ms
 
 pub type Hint = lined_up(rubs_needed: Size) | hopeless
 
+// What quitting would lose.
+pub data Loss { edits: Bool, levels: Bool, wins: Bool }
+
 // What the player has to answer before anything else.
-pub type Question = discard_edits | quit_with_edits | replace_or_add(Level) | delete_level
+pub type Question = discard_edits | quit(Loss) | replace_or_add(Level) | delete_level
 
 pub type App {
   pub readonly progress: Progress,
@@ -192,9 +195,11 @@ pub fn App.leave_workshop(edit self) {
 }
 
 // Returns true if the program can end at once, and otherwise puts the question to the player.
-pub fn App.ask_to_quit(edit self) -> Bool {
-  if @has_edits() { @question = :quit_with_edits }
-  not @has_edits()
+pub fn App.ask_to_quit(edit self, unsaved: Unsaved) -> Bool {
+  loss = Loss { edits: @has_edits(), levels: not unsaved.levels.is_empty(), wins: unsaved.has_wins }
+  if not (loss.edits or loss.levels or loss.wins) { return true }
+  @question = :quit(loss)
+  false
 }
 
 // Checks the draft. If it passes it's added, or the player is asked whether it replaces their

@@ -9,6 +9,8 @@ import system
 import terminal
 import extra/term_ui as ui
 import ./app { App }
+import ./level_text
+import ./progress { Unsaved }
 import ./save_file { LockHolder, Locks, SaveFile }
 import ./view
 
@@ -25,9 +27,15 @@ const time_to_stop = 5s
 // A game and the file that it's kept in.
 data Sitting { app: App, file: SaveFile }
 
-fn Sitting.save(edit self) {
-  @app.save_failure = none
-  @file.save(@app.progress) catch problem { @app.save_failure = problem }
+fn save(edit file: SaveFile, edit app: App) {
+  app.save_failure = none
+  file.save(app.progress) catch problem { app.save_failure = problem }
+}
+
+// On quitting there won't be a next change to try a failed save again with.
+fn save_again(edit file: SaveFile, edit app: App) -> Unsaved {
+  if app.save_failure is not none { save(edit file, edit app) }
+  file.unsaved(app.progress)
 }
 
 // Takes over the terminal, runs the view until it ends, and then puts the terminal back.
@@ -39,11 +47,11 @@ fn run_on_screen(edit sitting: Sitting) -> ui.Ending {
       ui.Options { uses_mouse: false, uses_alt: false, palette },
       (edit draft, edit provider) => with ui.View = edit provider {
         before = copy draft.app.progress
-        view.show(edit draft.app, palette)
+        view.show(edit draft.app, palette, (edit app) => save_again(edit draft.file, edit app))
 
         // A change is saved before it's shown. `ui.hand_over` would drop keys that were typed
         // ahead.
-        if draft.app.progress != before { draft.save() }
+        if draft.app.progress != before { save(edit draft.file, edit draft.app) }
       },
     )
   })
@@ -64,9 +72,9 @@ fn play(path: Path) -> u8 {
     return io.report(1, "frogs: can't use the terminal: {e}")
   }
 
-  // There won't be a next change to try again with.
-  if sitting.app.save_failure is not none { sitting.save() }
+  unsaved = save_again(edit sitting.file, edit sitting.app)
   if sitting.app.save_failure is some(problem) { _ = report(path, "not saved: {problem.reason}") }
+  for level in unsaved.levels { io.print_error("\n{level_text.write(level).trim_end()}") }
 
   match ending {
     :quit => 0

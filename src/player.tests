@@ -2,14 +2,20 @@
 import extra/term_ui as ui
 import extra/tui { Frame }
 import ./app { App }
+import ./progress { Unsaved }
 import ./turn { Move }
 import ./view
 
-pub data Player { app: App = App.new(), session: ui.Session = ui.Session.new((80, 24)) }
+pub data Player {
+  app: App = App.new(),
+  session: ui.Session = ui.Session.new((80, 24)),
+  // There's no file, so this stands for what it lacks.
+  unsaved: Unsaved = Unsaved {},
+}
 
 pub fn Player.look(edit self) -> Frame {
   @session.render((edit provider) => with ui.View = edit provider {
-    view.show(edit @app, :true_color)
+    view.show(edit @app, :true_color, (edit _) => @unsaved)
   })
 }
 

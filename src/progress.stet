@@ -109,3 +109,35 @@ pub fn Progress.delete(edit self) {
   _ = @bests.remove(@level_index)
   @level_index = min(@level_index, @bests.size - 1)
 }
+
+// What a game has that its file doesn't. A deletion loses nothing, and nor does the open level.
+pub data Unsaved { levels: List<Level> = [], has_wins: Bool = false }
+
+// Compares the game with each state that its file may be in. Levels can be alike in every way, so
+// they and their wins are counted, and a saved one stands for only one.
+pub fn Progress.unsaved(self, saved: [Progress]) -> Unsaved {
+  var unsaved = Unsaved {}
+  for at, mine in @own {
+    copies = @own[..at + 1].count(other => other == mine)
+    if saved.any(held => held.own.count(other => other == mine) < copies) {
+      unsaved.levels.push(mine)
+    }
+  }
+
+  for index, best in @bests {
+    rubs = best else continue
+    wins = @count_wins(@level(index), rubs)
+    if saved.any(held => held.count_wins(@level(index), rubs) < wins) { unsaved.has_wins = true }
+  }
+
+  unsaved
+}
+
+// Counts the levels that are just like this one, and have been won in this many rubs or fewer.
+fn Progress.count_wins(self, like: Level, rubs: Size) -> Size {
+  List
+    .filled_by(@level_count(), index => {
+      @bests[index] is some(best) and best <= rubs and @level(index) == like
+    })
+    .count(is_won => is_won)
+}

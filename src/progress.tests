@@ -31,3 +31,27 @@ test "deleting a level opens the one that moves up, or else the one before" {
   progress.delete()
   expect progress.level_index == 13
 }
+
+test "a better win is unsaved, and so is a win of a level that's just like a saved one" {
+  var saved = Progress.new()
+  for _ in 0..2 { saved.add(far_pad()) }
+  saved.record_win(3)
+  var later = copy saved
+  later.record_win(3)
+  expect later.unsaved([saved]) == Unsaved {}
+  (index, rubs) = each((15, 2), (14, 3))
+  later.open(index)
+  later.record_win(rubs)
+  expect later.unsaved([saved]) == Unsaved { has_wins: true }
+}
+
+test "a level with a new title or new rubs is unsaved, but a deletion leaves nothing unsaved" {
+  var saved = Progress.new()
+  saved.add(far_pad())
+  var later = copy saved
+  changed = each(far_pad("Renamed"), far_pad(rubs: 5))
+  later.replace(changed)
+  expect later.unsaved([saved]) == Unsaved { levels: [changed] }
+  later.delete()
+  expect later.unsaved([saved]) == Unsaved {}
+}

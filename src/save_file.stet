@@ -1,13 +1,15 @@
 // The file that holds the player's progress, and the lock that keeps a second game out of it.
 import file_details
 import io
-import ./progress { Progress }
+import ./progress { Progress, Unsaved }
 import ./progress_text
 
 pub type SaveFile {
   path: Path,
   // What the game may have left in the file. A save that fails may still have been written.
   own_contents: Set<List<u8>>,
+  // The game as it was last read or saved, and as any later save may have left it.
+  saved: List<Progress>,
 }
 
 // The view works on a copy of its state, and a lock can't be copied, so it's kept here.
@@ -47,7 +49,7 @@ pub fn open(path: Path) -> (SaveFile, Progress) fails Problem {
     fail Problem { reason: "line {damage.line_number}: {damage.reason}" }
   }
 
-  (SaveFile { path, own_contents: Set.of([contents]) }, progress)
+  (SaveFile { path, own_contents: Set.of([contents]), saved: [progress] }, progress)
 }
 
 // A save or an editor puts a new file in the old one's place, so the lock is on something else. The
@@ -78,11 +80,15 @@ pub fn SaveFile.save(edit self, progress: Progress) fails Problem {
     if found is some(bytes) and not @own_contents.has(bytes) { fail edited }
     copy contents
   }) catch io.Error(e) {
+    // A failing disk may take the new file, and only fail to make it last.
+    if e.reason == :other { @saved.push_unique(progress) }
     fail problem(e)
   }
 
-  @own_contents = Set.of([contents])
+  (@own_contents, @saved) = (Set.of([contents]), [progress])
 }
+
+pub fn SaveFile.unsaved(self, progress: Progress) -> Unsaved { progress.unsaved(@saved) }
 
 // The lock's folder may have been impossible to make at the start, or have been removed since.
 fn renew_lock(path: Path) fails Problem {

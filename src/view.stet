@@ -2,7 +2,7 @@
 import colors { ColorSupport }
 import extra/term_ui as ui
 import extra/tui { Event, Key, Run, Style }
-import ./app { App, Hint, Playback, Question }
+import ./app { App, Hint, Loss, Playback, Question }
 import ./board { Direction, Surface }
 import ./draft { Draft }
 import ./game { Refusal }
@@ -10,6 +10,7 @@ import ./hop_list
 import ./ink { words }
 import ./level { Level }
 import ./picture { Picture }
+import ./progress { Unsaved }
 import ./rules_page
 import ./save_file { Problem }
 import ./scene { Piece }
@@ -46,7 +47,8 @@ table explain(refusal: Refusal) -> Str {
 }
 
 // This runs again after every key or timer, so it changes the state only inside a handler.
-pub fn show(edit app: App, palette: ColorSupport) {
+// `save_again` is called at q, and returns what's still not saved.
+pub fn show(edit app: App, palette: ColorSupport, save_again: fn(edit App) -> Unsaved) {
   ui.with_size((columns, rows) => {
     if columns < least_columns or rows < least_rows { return too_small(edit app) }
     take_answer(edit app)
@@ -58,27 +60,43 @@ pub fn show(edit app: App, palette: ColorSupport) {
       play_screen(edit app, palette)
     }
   })
+
+  // This is the q of every screen. A question, the page of rules or a title takes the key first.
+  if ui.is_pressed(:char('q')) {
+    unsaved = save_again(edit app)
+    if app.ask_to_quit(unsaved) { ui.quit() }
+  }
 }
 
 // The game waits, since a preview that's cut off would hide some hops.
 fn too_small(edit app: App) {
-  if app.question == :quit_with_edits {
+  if app.question is some(:quit(loss)) {
     take_answer(edit app)
-    return ui.text(wording(:quit_with_edits), style: ink.warning)
+    return ui.text(wording(:quit(loss)), style: ink.warning)
   }
 
   ui.text(
     "The frogs need a window of {least_columns} by {least_rows}. Enlarge it, or press q to quit."
   )
-  if ui.is_pressed(:char('q')) and app.ask_to_quit() { ui.quit() }
 }
 
 table wording(question: Question) -> Text {
   :discard_edits     => "Leave and lose your edits? Press y if so, or any other key to stay."
-  :quit_with_edits   => "Quit and lose your edits? Press y if so, or any other key to stay."
+  :quit(loss)        => "Quit and lose {describe_loss(loss)}? Press y if so, or any other key to stay."
   :delete_level      => "Delete this level for good? Press y if so, or any other key to keep it."
   :replace_or_add(_) => "It passes. Press r to replace the level that it was copied from, "
     + "a to add it as a new one, or any other key to go on editing."
+}
+
+fn describe_loss(loss: Loss) -> Text {
+  unsaved = match (loss.levels, loss.wins) {
+    (true, true) => "unsaved levels and wins"
+    (true, false) => "unsaved levels"
+    (false, true) => "unsaved wins"
+    (false, false) => return "your edits"
+  }
+
+  if loss.edits { "your edits and {unsaved}" } else { unsaved }
 }
 
 // While a question is open, the next key answers it and does nothing else.
@@ -89,7 +107,7 @@ fn take_answer(edit app: App) {
     :key(:char(answer), :plain) = event else return true
     match (question, answer) {
       (:discard_edits, 'y') => app.workshop = none
-      (:quit_with_edits, 'y') => ui.quit()
+      (:quit(_), 'y') => ui.quit()
       (:delete_level, 'y') => app.delete_level()
       (:replace_or_add(kept), 'r') => app.replace_level(kept)
       (:replace_or_add(kept), 'a') => app.add_level(kept)
@@ -176,7 +194,6 @@ fn handle_keys(edit app: App) {
   if ui.is_pressed(:char('p')) { app.change_level(-1) }
   if ui.is_pressed(:char('e')) { app.open_workshop() }
   if app.progress.is_on_own_level() and ui.is_pressed(:char('x')) { app.question = :delete_level }
-  if ui.is_pressed(:char('q')) { ui.quit() }
 }
 
 // Some terminals send Backspace as Ctrl-H.

@@ -2,7 +2,8 @@
 import random
 import ./app { App }
 import ./player { Player, build_far_pad_with, escape, go_to }
-import ./samples { square }
+import ./progress { Unsaved }
+import ./samples { far_pad, square }
 import ./sight { Badge, Sight, Tile }
 
 fn Player.draft(self) -> Draft { @app.workshop?.draft else panic("the workshop is closed") }
@@ -147,6 +148,23 @@ test "q asks first in a window that's too small, too" {
   player.session.resize(each((60, 10), (80, 24)))
   expect player.tap("").contains("lose your edits?")
   _ = player.tap("y")
+  expect player.session.has_quit()
+}
+
+test "the question about quitting names all that would be lost, in full" {
+  (keys, levels, has_wins, lost) = each(
+    ("", 1, true, "unsaved levels and wins"),
+    ("e", 0, true, "unsaved wins"),
+    ("eg", 0, false, "your edits"),
+    ("eg", 1, false, "your edits and unsaved levels"),
+    ("eg", 1, true, "your edits and unsaved levels and wins"),
+  )
+  var player = Player { unsaved: Unsaved { levels: List.filled(levels, far_pad()), has_wins } }
+  before = player.tap(keys)
+  asked = player.tap("q").words().list().join(" ")
+  expect asked.contains("Quit and lose {lost}? Press y if so, or any other key to stay.")
+  expect player.tap(each("q", "\r", "n", "Y")) == before and not player.session.has_quit()
+  _ = player.tap("qy")
   expect player.session.has_quit()
 }
 

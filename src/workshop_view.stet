@@ -71,7 +71,6 @@ fn workshop_screen(edit app: App, palette: ColorSupport) {
   if ui.is_pressed(:enter) { app.keep_draft() }
   if ui.is_pressed(:escape) { app.leave_workshop() }
   if ui.is_pressed(:char('?')) { app.is_showing_rules = true }
-  if ui.is_pressed(:char('q')) and app.ask_to_quit() { ui.quit() }
 }
 
 fn handle_edit_keys(edit shop: Workshop) {
