@@ -196,6 +196,10 @@ pub fn App.leave_workshop(edit self) {
 
 // Returns true if the program can end at once, and otherwise puts the question to the player.
 pub fn App.ask_to_quit(edit self, unsaved: Unsaved) -> Bool {
+  claim result == (unsaved == Unsaved {} and not old @has_edits())
+  claim result or @question is some(:quit(_))
+  claim @progress == old @progress and @workshop == old @workshop
+
   loss = Loss { edits: @has_edits(), levels: not unsaved.levels.is_empty(), wins: unsaved.has_wins }
   if not (loss.edits or loss.levels or loss.wins) { return true }
   @question = :quit(loss)

@@ -116,6 +116,22 @@ pub data Unsaved { levels: List<Level> = [], has_wins: Bool = false }
 // Compares the game with each state that its file may be in. Levels can be alike in every way, so
 // they and their wins are counted, and a saved one stands for only one.
 pub fn Progress.unsaved(self, saved: [Progress]) -> Unsaved {
+  // No level or win is passed over unless the file is sure to have it.
+  claim every mine in @own {
+    result.levels.has(mine) or every held in saved { held.own.has(mine) }
+  }
+
+  claim result.has_wins or every index, best in @bests {
+    if best is some(rubs) {
+      every held in saved { held.has_won(@level(index), rubs) }
+    }
+  }
+
+  // And there's no false alarm once the game is saved.
+  claim if every held in saved { held.own == @own and held.bests == @bests } {
+    result == Unsaved {}
+  }
+
   var unsaved = Unsaved {}
   for at, mine in @own {
     copies = @own[..at + 1].count(other => other == mine)
@@ -131,6 +147,12 @@ pub fn Progress.unsaved(self, saved: [Progress]) -> Unsaved {
   }
 
   unsaved
+}
+
+spec fn Progress.has_won(self, like: Level, rubs: Int) -> Bool {
+  any index, best in @bests {
+    best is some(taken) and taken <= rubs and @level(index) == like
+  }
 }
 
 // Counts the levels that are just like this one, and have been won in this many rubs or fewer.
