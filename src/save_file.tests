@@ -535,16 +535,15 @@ test "whichever step of a save fails, the next save works"
   expect progress_text.read(io.read("game")) == later
 }
 
-test "whichever step of a save fails, a level counts as saved only if the file has it"
+test "whichever sync of a save fails, a level counts as saved only if the file has it"
     with Locks = LockHolder {}, Fs, Disk, FileInfo, FileControl = FakeDisk.new() {
   earlier = two_states().0
   var file = open("game").0
   file.save(earlier)
-  Fs.failing_changes = [Fs.changes_tried + each(0..12)]
-  file.save(Progress.new()) catch _ {}
-  Fs.failing_changes = []
-  expect progress_text.read(io.read("game")) == earlier
-    or file.unsaved(earlier).levels == earlier.own
+  Fs.syncs_before_failure = each(0, 1)
+  expect file.save(Progress.new()) fails Problem { .. }
+  is_gone = progress_text.read(io.read("game")) != earlier
+  if is_gone { expect file.unsaved(earlier).levels == earlier.own }
 }
 
 test "a link to a file that's in use is in use too"
