@@ -137,6 +137,56 @@ test "a level that's given fewer rubs than its tick took keeps it, and opens aga
   })
 }
 
+// Saves a copy of level 1, and twins with two rubs and with six, all under one title. The strict
+// twin has a star, and the other may have a tick. Returns the file's top and each level's text.
+fn save_twins(has_tick: Bool = true) -> List<Text> {
+  game = start()
+  for keys in ["e\r", "ne{go_to(5, 2)}a2rr\r", "\tsdddd\r", "aaaa\r", "errrr\ra"] {
+    _ = press(game, keys)
+  }
+
+  if has_tick {
+    for keys in ["sddd\r", "\r", "\t\r", "aaa\r"] { _ = press(game, keys) }
+  }
+
+  quit(game)
+  saved().split_text("\n\n").map(part => "{part}\n")
+}
+
+test "renaming a twin in the file leaves each its mark, after another save too" with scenarios {
+  on_a_machine(() => {
+    parts = save_twins()
+    edit_by_hand(parts[2], parts[2].replace("First Hop", "Strict"))
+    game = start()
+    expect marks(screen(game)) == "{no_wins}·★✓"
+    expect press(game, "p").contains("Level 16: Strict")
+    quit(game)
+    expect marks(screen(start())) == "{no_wins}·★✓"
+  })
+}
+
+test "twins keep their marks when a level is cut, they're exchanged or one's rubs are changed"
+    with scenarios {
+  // Which parts of the file are kept, the strict twin's rubs, the marks, and the last level's rubs.
+  (has_tick, order, strict_rubs, expected, last_rubs) = each(
+    (true, "023", 2, "★✓", 6),
+    (true, "0132", 2, "·✓★", 2),
+    (true, "0123", 3, "·★✓", 6),
+    (false, "023", 2, "★·", 6),
+  )
+  on_a_machine(() => {
+    var parts = save_twins(has_tick)
+    parts[2] = parts[2].replace("rubs 2", "rubs {strict_rubs}")
+    write_file("game", order.bytes.map(digit => parts[digit - '0']).join("\n"))
+    game = start()
+    expect marks(screen(game)) == no_wins + expected
+
+    // The level that I was on is still the one with six rubs.
+    expect screen(game).contains("Rubs left: 6 of 6")
+    expect screen(game).contains("Level {14 + expected.char_count()}:") == (last_rubs == 6)
+  })
+}
+
 test "a copy of a strict built-in level is automatic, and has no line of rubs" with scenarios {
   on_a_machine(() => {
     game = start()
