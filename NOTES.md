@@ -20,6 +20,7 @@
 13. A level with a number of rubs set gives me just that many, today and when I next start the game.
 14. A file from before rubs could be set opens with the same levels, rubs, stars and ticks.
 15. `q` never loses a level, a win or an edit without asking.
+16. Renaming or reordering my levels by hand never loses a win.
 
 ## Other rules
 - Glass insulates. A frog or the rod on a mat touches nothing, not even a frog on the next square, so it keeps its charge.
@@ -44,7 +45,7 @@
 - Alt with a key is two keys, Esc and then that key. So Alt-u closes the page of rules and then undoes, and Alt-Enter ends the hopping or its wait and then acts as Enter.
 - In a window smaller than 80 by 24 the game waits, and only q works. It still asks first if I'd lose edits, a level or a win.
 - A puzzle is a level's table, frogs, pads and cloths. The order of the cloths doesn't count, and nor does the number of rubs.
-- Two levels with the same puzzle don't share a star. Each has its own best win, so a copy of a level that has a star starts without one. But if a hand edit removes or changes one of two such twins, its win goes to the other, since that puzzle earned it.
+- Two levels with the same puzzle don't share a star. Each has its own best win, so a copy of a level that has a star starts without one. But if a hand edit removes one such twin, or changes its puzzle, its win goes to another, since that puzzle earned it: to one with no win if there is one, and otherwise to the most alike, which keeps the better of the two.
 - Frogs side by side don't touch at the start if one is on glass, as in play, so the workshop accepts them.
 - A level that's set to fewer rubs than its par is refused, in the workshop and in the file (rule 7). The par is still at most four, however many rubs are set.
 - A number of rubs that's set stays set, even if it happens to be par plus one.

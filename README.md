@@ -86,6 +86,8 @@ To add a friend's level, quit the game and paste it at the end of the file. A le
 
 The `open` and `won` lines at the top are the game's own, so leave them out of what you send. They know your levels by a fingerprint of the puzzle, so you can reorder or rename levels, or change their rubs, and keep their stars.
 
+Twins are levels of yours with the same puzzle, and those lines tell them apart by title and rubs. Twins that differ in either keep their own marks through any one edit that renames a level, changes its rubs, reorders levels, or cuts or pastes a different puzzle. They may exchange marks if they're alike in both, if you change several things between one save and the next, or if the file was last saved by an earlier version, which didn't note their rubs. Even then, no win is dropped while a level with its puzzle has none.
+
 If the file can't be read, is damaged or holds a level that the workshop would refuse, the program says why, with the line if there is one, exits 1 and leaves it untouched.
 
 ## What's proved

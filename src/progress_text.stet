@@ -2,15 +2,34 @@
 //
 // The wins are kept apart from the levels, so that a friend's level doesn't bring their star along.
 import fnv
-import ./level { Level, most_rubs }
+import ./level { Level, RubCount, most_rubs }
 import ./level_text { Damage, Line }
 import ./progress { Progress, built_in_count }
 
 // How the file refers to a level. Hand edits can renumber the player's levels, so those are known
-// by a fingerprint of their puzzle, and the title and the number only tell twins apart.
-type Mention = by_number(Int) | by_puzzle(number: Int, fingerprint: Text, title: Text)
+// by a fingerprint of their puzzle, and the rest of a description only tells twins apart.
+type Mention = by_number(Int) | by_puzzle(Description)
+
+// The setting of the rubs is only given for a twin, and not even then in older files.
+data Description { number: Int, fingerprint: Text, setting: Text?, title: Text }
+
+// A level that a mention may mean. The likeliest is the least: the one with the fewest changes to
+// its title and its rubs, and then the one that has moved the shortest way.
+data Candidate { changes: Size = 0, distance: Int = 0, index: Size }
+
+Candidate is Ordered
+
+data Win { rubs: Int, candidates: List<Candidate> }
 
 fn fingerprint_of(level: Level) -> Text { fnv.hash_64(level_text.write_puzzle(level)).hex(16) }
+
+fn setting_of(level: Level) -> Text {
+  if level.chosen_rubs is some(count) { "{count}" } else { "automatic" }
+}
+
+fn is_setting(word: Str) -> Bool {
+  word == "automatic" or (word.parse_digits(10) is some(count) and RubCount.of(count) is not none)
+}
 
 pub fn write(progress: Progress) -> Text {
   var text = "open {progress.level_index + 1}{identity(progress, progress.level_index)}\n"
@@ -25,16 +44,18 @@ pub fn write(progress: Progress) -> Text {
 }
 
 fn identity(progress: Progress, index: Size) -> Text {
+  if index < built_in_count { return "" }
   level = progress.level(index)
-  if index < built_in_count { "" } else { " {fingerprint_of(level)} \"{level.title}\"" }
+  is_twin = progress.own.count(other => other.has_puzzle_of(level)) > 1
+  setting = if is_twin { " rubs {setting_of(level)}" } else { "" }
+  " {fingerprint_of(level)}{setting} \"{level.title}\""
 }
 
 pub fn read(contents: [u8]) -> Progress fails Damage {
   lines = lines_of(contents)
   var progress = read_levels(lines.filter(line => not line.is_a("open") and not line.is_a("won")))
-  for line in lines {
-    if line.is_a("won") { read_win(edit progress, line) }
-  }
+  wins = lines.filter(line => line.is_a("won")).map(line => read_win(progress, line))
+  award(edit progress, wins)
 
   match lines.filter(line => line.is_a("open")) {
     [] => progress.open(if progress.own.is_empty() { 0 } else { built_in_count })
@@ -75,30 +96,53 @@ fn read_levels(lines: [Line]) -> Progress fails Damage {
   progress
 }
 
-// A win of a puzzle that's no longer in the file is dropped.
-fn read_win(edit progress: Progress, line: Line) fails Damage {
+// A win of a puzzle that's no longer in the file has no candidates, and is dropped.
+fn read_win(progress: Progress, line: Line) -> Win fails Damage {
   wrong = line.damage("This isn't a win as the game writes one, such as: won 3 in 2")
   (words, title) = line.words_and_title()
   [_, number, "in", count, ..] = words else fail wrong
   rubs = count.parse_digits(10) else fail wrong
-  index = match read_mention(number, words[4..], title) else fail wrong {
-    :by_number(built_in) if built_in <= built_in_count => built_in - 1
+  found: List<Candidate> = match read_mention(number, words[4..], title) else fail wrong {
+    :by_number(built_in) if built_in <= built_in_count => [Candidate { index: built_in - 1 }]
     :by_number(_) => fail wrong
-    :by_puzzle(was, fingerprint, name) => {
-      twins(progress, fingerprint).min_by(at => {
-        (progress.level(at).title != name, progress.bests[at] is not none, (at + 1 - was).abs())
-      }) else return
+    :by_puzzle(described) => candidates(progress, described)
+  }
+
+  for candidate in found {
+    level = progress.level(candidate.index)
+
+    // One of the player's levels may have allowed more rubs when it was won than it does now.
+    most = if candidate.index < built_in_count { level.rubs } else { most_rubs }
+    if not level.par <= rubs <= most {
+      fail line.damage("That level can't be won in that many rubs.")
     }
   }
 
-  // One of the player's levels may have allowed more rubs when it was won than it does now.
-  most = if index < built_in_count { progress.level(index).rubs } else { most_rubs }
-  if not progress.level(index).par <= rubs <= most {
-    fail line.damage("That level can't be won in that many rubs.")
+  Win { rubs, candidates: found }
+}
+
+// The closest matches in the whole file are settled first, so that the win of a level that was
+// edited can't take the place of one that wasn't.
+fn award(edit progress: Progress, wins: [Win]) {
+  var matches = List<(Candidate, Size)>(), is_awarded = List.filled(wins.size, false)
+  for at, win in wins {
+    matches.append(win.candidates.map(candidate => (candidate, at)))
   }
 
-  progress.open(index)
-  progress.record_win(rubs)
+  matches.sort()
+
+  // A win joins another on one level only if every level with its puzzle has one.
+  for may_join in [false, true] {
+    for (candidate, at) in matches {
+      if is_awarded[at] or (progress.bests[candidate.index] is not none and not may_join) {
+        continue
+      }
+
+      progress.open(candidate.index)
+      progress.record_win(wins[at].rubs)
+      is_awarded[at] = true
+    }
+  }
 }
 
 fn read_open(progress: Progress, line: Line) -> Size fails Damage {
@@ -108,10 +152,9 @@ fn read_open(progress: Progress, line: Line) -> Size fails Damage {
   match read_mention(number, words[2..], title) else fail wrong {
     :by_number(known) if known <= progress.level_count() => known - 1
     :by_number(_) => fail wrong
-    :by_puzzle(was, fingerprint, name) => {
-      twins(progress, fingerprint)
-          .min_by(at => (progress.level(at).title != name, (at + 1 - was).abs()))
-        else min(was, progress.level_count()) - 1
+    :by_puzzle(described) => {
+      candidates(progress, described).min()?.index
+        else min(described.number, progress.level_count()) - 1
     }
   }
 }
@@ -120,17 +163,30 @@ fn read_mention(digits: Str, rest: [Str], title: Str?) -> Mention? {
   number = try digits.parse_digits(10)
   if number < 1 { return none }
   if rest.is_empty() and title is none { return :by_number(number) }
-  [fingerprint] = rest else return none
+  setting: Text? = match rest {
+    [_] => none
+    [_, "rubs", word] if is_setting(word) => word
+    else => return none
+  }
+
+  fingerprint = rest[0]
   if fingerprint.size != 16 or not fingerprint.bytes.all(c => c is '0'..='9' | 'a'..='f') {
     return none
   }
 
-  :by_puzzle(number, fingerprint, try title)
+  :by_puzzle(Description { number, fingerprint, setting, title: try title })
 }
 
-// Lists the indexes of the player's levels that have this puzzle.
-fn twins(progress: Progress, fingerprint: Str) -> List<Int> {
-  List
-    .filled_by(progress.own.size, at => built_in_count + at)
-    .filter(index => fingerprint_of(progress.level(index)) == fingerprint)
+// Lists the player's levels that have the puzzle.
+fn candidates(progress: Progress, described: Description) -> List<Candidate> {
+  var found = List<Candidate>()
+  for at, level in progress.own {
+    if fingerprint_of(level) != described.fingerprint { continue }
+    index = built_in_count + at
+    is_reset = described.setting is some(setting) and setting != setting_of(level)
+    changes = [level.title != described.title, is_reset].count(is_changed => is_changed)
+    found.push(Candidate { changes, distance: (index + 1 - described.number).abs(), index })
+  }
+
+  found
 }

@@ -31,6 +31,16 @@ test "the file has the level that's open, the wins and my levels" {
   expect write(sample()) == sample_text and read(sample_text) == sample()
 }
 
+test "a twin's lines give its rubs too, even if they're automatic" {
+  var progress = sample()
+  progress.add(far_pad(rubs: 6))
+  expect write(progress).lines()[..3] == [
+    `open 16 7af4316b6f69e7b5 rubs 6 "Far Pad"`,
+    "won 3 in 2",
+    `won 15 in 2 7af4316b6f69e7b5 rubs automatic "Far Pad"`,
+  ]
+}
+
 test "an empty file is a new game" { expect read(each("", "\n \n")) == Progress.new() }
 
 test "what an editor adds doesn't matter" {
@@ -247,7 +257,7 @@ fn write_as_before(progress: Progress) -> Text {
   text + progress.own.map(level => "\n{level_text.write(level)}").join("")
 }
 
-test "twins in a file of today's, or an earlier one, each open with their own mark" (seed: u64) {
+test "twins open with their own marks, even from a file that doesn't give their rubs" (seed: u64) {
   var rng = random.new(seed)
   progress = random_twins(edit rng)
   expect read(write(progress)) == progress and read(write_as_before(progress)) == progress
@@ -262,6 +272,8 @@ const mistakes: List<(Text, Int, Text)> = [
   ("won 0 in 1", 1, "isn't a win"),
   ("won 15 in 2", 1, "isn't a win"),
   ("won 15 in 2 12ab \"Far Pad\"", 1, "isn't a win"),
+  ("won 15 in 2 7af4316b6f69e7b5 rubs 7 \"Far Pad\"", 1, "isn't a win"),
+  ("won 15 in 2 7af4316b6f69e7b5 rubs \"Far Pad\"", 1, "isn't a win"),
   ("won 3 in 1", 1, "that many rubs"),
   ("won 3 in 3", 1, "that many rubs"),
   ("won 15 in 1 7af4316b6f69e7b5 \"Far Pad\"", 1, "that many rubs"),
