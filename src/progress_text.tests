@@ -313,6 +313,64 @@ test "a file with any damage is refused at one of its lines, or saves as it open
   expect read(write(opened)) == opened
 }
 
+type Mishap =
+  | lose_start(bytes: u8)
+  | lose_end(bytes: u8)
+  | lose_line(at: u8)
+  | repeat_line(at: u8)
+  | change_byte(at: u8, byte: u8)
+
+fn after_mishap(text: Str, mishap: Mishap) -> List<u8> {
+  var bytes = copy text.bytes, lines = text.lines().map(line => "{line}\n")
+  match mishap {
+    // It keeps its cloths. Pieces alone would just be more of the level before them.
+    :lose_start(count) => bytes.remove_range(0, count % (text.cut_text("cloths").0.size + 2))
+    :lose_end(count) => bytes.truncate(bytes.size - count % bytes.size)
+    :change_byte(at, byte) => bytes[at % bytes.size] = byte
+    :lose_line(at) => {
+      _ = lines.remove(at % lines.size)
+      bytes = lines.join("").into_bytes()
+    }
+    :repeat_line(at) => {
+      repeated = copy lines[at % lines.size]
+      lines.insert(at % lines.size, repeated)
+      bytes = lines.join("").into_bytes()
+    }
+  }
+
+  bytes
+}
+
+// A level's lines can be in any order, so this one has its rows last.
+fn with_rows_last(level: Level) -> Text {
+  level_text.write(level).lines().sorted_by(line => line.starts_with("row")).join("\n") + "\n"
+}
+
+test "damage in a level that's pasted at the end of a sound file is given at a pasted line" (
+  seed: u64,
+  mishap: Mishap,
+  has_rows_last: Bool,
+  is_same_table: Bool,
+) {
+  var rng = random.new(seed)
+  mine = samples.random_level(edit rng)
+  friends = if is_same_table { mine } else { samples.random_level(edit rng) }
+  sound = sample_text + if has_rows_last { with_rows_last(mine) } else { level_text.write(mine) }
+  pasted = after_mishap(level_text.write(friends), mishap)
+  opened = read(concat([sound, pasted])) catch damage {
+    expect 1 <= damage.line_number - sound.count("\n") <= pasted.count(byte => byte == '\n') + 1
+    return
+  }
+
+  expect opened.own[..2] == [far_pad(), mine]
+}
+
+test "a byte-order mark is ignored at the start of any line" {
+  var lines = sample_text.lines().map(line => "{line}")
+  lines[each(0..lines.size)].insert(0, each("\u{feff}", "\u{feff}  ", "\t\u{feff}\u{feff}"))
+  expect read(lines.join("\n")) == sample()
+}
+
 const readme: [u8] = embed "../README.md"
 
 test "README.md's example, pasted into an empty file, opens as level 15" {
