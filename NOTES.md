@@ -1,6 +1,7 @@
 # Notes
 
 ## Open questions
+- **Is a paste of only a level's last few lines "a level" (rule 17)?** It's taken not to be. If a paste has lost its heading and its cloths, and each line that's left would fit the level above, such as another frog, a pad or `rubs`, the file is just what a hand edit of that level would make. So it's read as that, and if the level is then refused, its heading is given.
 - **Does a level lose its tick if it's given fewer rubs than the tick took?** No, since the puzzle is the same (rule 10). So the file may hold a win of up to six rubs for any level of mine, whatever it allows now.
 - **Is "my second game" one on the same computer?** It's taken to be. A limit can't name a file beside FILE, so the lock is in /tmp, and a game on another computer or in a container doesn't see it. Neither would write over the other's saves. Another user of the computer could also take the lock first, as `stet check` warns, and so keep me out or make my saves fail. The alternative is the old lock beside the file, with access to edit anything.
 
@@ -21,6 +22,7 @@
 14. A file from before rubs could be set opens with the same levels, rubs, stars and ticks.
 15. `q` never loses a level, a win or an edit without asking.
 16. Renaming or reordering my levels by hand never loses a win.
+17. Damage in a level that's pasted at the end of a sound file is reported at one of the pasted lines.
 
 ## Other rules
 - Glass insulates. A frog or the rod on a mat touches nothing, not even a frog on the next square, so it keeps its charge.

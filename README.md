@@ -82,7 +82,7 @@ To add a friend's level, quit the game and paste it at the end of the file. A le
 - The cloths are `fur` (-3), `wool` (-2), `felt` (-1), `cotton` (+1), `silk` (+2) and `vinyl` (+3).
 - A square is its column and then its row, from 1 at the top left.
 - A level may have one more line, such as `rubs 5`, with a whole number from 1 to 6. Without it the rubs are automatic.
-- Blank lines and indentation don't matter. There are no comments, and no par, since that's worked out.
+- Blank lines, indentation and a byte-order mark at the start of a line don't matter. There are no comments, and no par, since that's worked out.
 
 The `open` and `won` lines at the top are the game's own, so leave them out of what you send. They know your levels by a fingerprint of the puzzle, so you can reorder or rename levels, or change their rubs, and keep their stars.
 

@@ -10,6 +10,8 @@ pub const letters: [Str; 4] = ["A", "B", "C", "D"]
 // A position in `letters`.
 pub type Letter = Size where it < 4
 
+pub const most_rows = 5
+
 // Why an edit can't be made.
 pub table Limit | message: Str {
   table_size    | "A table is from 3 by 3 to 7 by 5."
@@ -110,7 +112,7 @@ fn is_title(text: Str) -> Bool {
 }
 
 fn Draft.resize(edit self, columns: Int, rows: Int) fails Limit {
-  if not (3 <= columns <= 7 and 3 <= rows <= 5) { fail Limit.table_size }
+  if not (3 <= columns <= 7 and 3 <= rows <= most_rows) { fail Limit.table_size }
   @board = @board.resized(columns, rows)
   for letter in 0..letters.size {
     if @frogs[letter] is some(frog) and not @board.has(frog.square) { @frogs[letter] = none }

@@ -1,6 +1,6 @@
 // A level as plain text, as it's written in the file and passed between friends.
 import ./board { Square, Surface }
-import ./draft { Draft, Edit, Letter, letters }
+import ./draft { Draft, Edit, Letter, letters, most_rows }
 import ./inspection
 import ./level { Level }
 import ./turn { Cloth }
@@ -52,8 +52,11 @@ pub fn write_puzzle(level: Level) -> Text {
 
 fn place(square: Square) -> Text { "{square.column + 1} {square.row + 1}" }
 
+const keywords: [Str; 5] = ["row", "cloths", "frog", "pad", "rubs"]
+
 // Builds the level with the workshop's own edits, and puts it through the workshop's checks. The
-// first line is the one that begins with `level`.
+// first line is the one that begins with `level`. If the next level's heading is damaged, its lines
+// are here too, so a line that doesn't fit is always blamed, and never an earlier one.
 pub fn read(lines: [Line]) -> Level fails Damage {
   require lines.size > 0
 
@@ -62,12 +65,19 @@ pub fn read(lines: [Line]) -> Level fails Damage {
     else fail heading.damage("A level begins with its title in quotes, as in: level \"Far Pad\"")
   var built = Draft.blank()
   apply(edit built, heading, :rename(title))
+  if body.first_where(line => not keywords.any(keyword => line.is_a(keyword))) is some(stray) {
+    fail stray.damage(
+      "A level begins with the word level, and its other lines begin with row, cloths, frog, pad "
+        + "or rubs."
+    )
+  }
+
   read_table(edit built, heading, body.filter(line => line.is_a("row")))
   read_cloths(edit built, heading, body.filter(line => line.is_a("cloths")))
   for line in body {
     if line.is_a("rubs") {
       read_rubs(edit built, line)
-    } else if not line.is_a("row") and not line.is_a("cloths") {
+    } else if line.is_a("frog") or line.is_a("pad") {
       read_piece(edit built, line)
     }
   }
@@ -84,14 +94,22 @@ fn apply(edit built: Draft, line: Line, change: Edit) fails Damage {
 fn read_table(edit built: Draft, heading: Line, rows: [Line]) fails Damage {
   first = rows.first() else fail heading.damage("This level has no rows.")
   columns = read_row(first).size
-  apply(edit built, first, :resize(columns, rows.size))
+  apply(edit built, first, :resize(columns, min(rows.size, most_rows)))
   for row, line in rows {
     surfaces = read_row(line)
-    if surfaces.size != columns { fail line.damage("This row isn't as long as the first.") }
+    if surfaces.size != columns { fail misfit(line, "This row isn't as long as the first.") }
+    if row == most_rows {
+      fail misfit(line, "This is a sixth row, and a table has five at most.")
+    }
+
     for column, surface in surfaces {
       apply(edit built, line, :lay(Square { column, row }, surface))
     }
   }
+}
+
+fn misfit(row: Line, reason: Str) -> Damage {
+  row.damage("{reason} If it belongs to another level, that one's heading is missing.")
 }
 
 fn read_row(line: Line) -> List<Surface> fails Damage {
@@ -136,8 +154,7 @@ fn read_piece(edit built: Draft, line: Line) fails Damage {
       apply(edit built, line, :toggle_pad(letter, read_square(line, column, row)))
     }
     ["frog", ..] => fail line.damage("A frog is written as in: frog A at 2 3 charge -1")
-    ["pad", ..] => fail line.damage("A pad is written as in: pad A at 5 2")
-    else => fail line.damage("A level's lines begin with row, cloths, frog, pad or rubs.")
+    else => fail line.damage("A pad is written as in: pad A at 5 2")
   }
 }
 

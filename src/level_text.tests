@@ -55,6 +55,9 @@ const mistakes: List<(Text, Text, Int, Text)> = [
   ("Far Pad", "\x1b[2J", 1, "1 to 24 printable"),
   ("row .....\n", "", 1, "no rows"),
   (".....", "........", 2, "3 by 3 to 7 by 5"),
+  ("cloths", "row .....\nrow .....\nrow .....\ncloths", 7, "sixth row"),
+  ("row .....\ncloths", "cloths", 2, "3 by 3 to 7 by 5"),
+  ("row .....\ncloths", "rwo .....\ncloths", 4, "begin with row"),
   (".....\ncloths", "....\ncloths", 4, "as long as the first"),
   (".....\ncloths", "..~..\ncloths", 4, "one of . = / #"),
   ("cloths silk\n", "", 1, "no line of cloths"),

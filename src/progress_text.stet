@@ -66,13 +66,15 @@ pub fn read(contents: [u8]) -> Progress fails Damage {
   progress
 }
 
-// Editors may add a byte-order mark, CR LF or indentation.
+// Editors may add CR LF, indentation or a byte-order mark, which a paste can bring to any line.
 fn lines_of(contents: [u8]) -> List<Line> fails Damage {
   var lines = List<Line>(), number = 0
-  for bytes in (contents.strip_prefix("\u{feff}") else contents).split('\n') {
+  for bytes in contents.split('\n') {
     number += 1
-    text = bytes.utf8() else fail Damage { line_number: number, reason: "This isn't UTF-8 text." }
-    if not text.is_blank() { lines.push(Line { number, text: text.trim() }) }
+    var text = bytes.trim().utf8()
+      else fail Damage { line_number: number, reason: "This isn't UTF-8 text." }
+    while text.strip_prefix("\u{feff}") is some(rest) { text = rest.trim() }
+    if not text.is_blank() { lines.push(Line { number, text }) }
   }
 
   lines
