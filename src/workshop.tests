@@ -151,6 +151,23 @@ test "q asks first in a window that's too small, too" {
   expect player.session.has_quit()
 }
 
+test "the page of rules doesn't hide the question about quitting" {
+  var player = Player {}
+  before = player.tap("ef")
+  _ = player.tap("?")
+  player.session.resize((60, 20))
+  _ = player.tap("q")
+  player.session.resize((80, 24))
+  expect player.tap("").contains("Quit and lose your edits?")
+  if each(true, false) {
+    expect player.tap(" ") == before and player.tile(1, 1).surface == :foil
+    expect not player.session.has_quit()
+  } else {
+    _ = player.tap("y")
+    expect player.session.has_quit()
+  }
+}
+
 test "the question about quitting names all that would be lost, in full" {
   (keys, levels, has_wins, lost) = each(
     ("", 1, true, "unsaved levels and wins"),
