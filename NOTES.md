@@ -20,7 +20,7 @@
 12. The built-in levels never change.
 13. A level with a number of rubs set gives me just that many, today and when I next start the game.
 14. A file from before rubs could be set opens with the same levels, rubs, stars and ticks.
-15. `q` never loses a level, a win or an edit without asking.
+15. `q` never loses a level, a win or an edit without asking, and a key never answers a question that I can't see.
 16. Renaming or reordering my levels by hand never loses a win.
 17. Damage in a level that's pasted at the end of a sound file is reported at one of the pasted lines.
 
@@ -45,7 +45,7 @@
 - For half a second after the hopping ends by itself, Enter and Space do nothing, and pressing them doesn't lengthen that wait. Any other key does its usual job at once, and ends the wait. There's no wait after hopping that a key skipped.
 - Every key closes the page of rules and does nothing else, except that Ctrl-C ends the program, and Ctrl-Z suspends it and leaves the page open.
 - Alt with a key is two keys, Esc and then that key. So Alt-u closes the page of rules and then undoes, and Alt-Enter ends the hopping or its wait and then acts as Enter.
-- In a window smaller than 80 by 24 the game waits, and only q works. It still asks first if I'd lose edits, a level or a win.
+- In a window smaller than 80 by 24 the game waits, and only q works. It still asks first if I'd lose edits, a level or a win, and asking closes the page of rules. If the window is too small for the whole question, no key answers it until the window is enlarged, but Ctrl-C still works.
 - A puzzle is a level's table, frogs, pads and cloths. The order of the cloths doesn't count, and nor does the number of rubs.
 - Two levels with the same puzzle don't share a star. Each has its own best win, so a copy of a level that has a star starts without one. But if a hand edit removes one such twin, or changes its puzzle, its win goes to another, since that puzzle earned it: to one with no win if there is one, and otherwise to the most alike, which keeps the better of the two.
 - Frogs side by side don't touch at the start if one is on glass, as in play, so the workshop accepts them.

@@ -197,12 +197,14 @@ pub fn App.leave_workshop(edit self) {
 // Returns true if the program can end at once, and otherwise puts the question to the player.
 pub fn App.ask_to_quit(edit self, unsaved: Unsaved) -> Bool {
   claim result == (unsaved == Unsaved {} and not old @has_edits())
-  claim result or @question is some(:quit(_))
+  claim result or (@question is some(:quit(_)) and not @is_showing_rules)
   claim @progress == old @progress and @workshop == old @workshop
 
   loss = Loss { edits: @has_edits(), levels: not unsaved.levels.is_empty(), wins: unsaved.has_wins }
   if not (loss.edits or loss.levels or loss.wins) { return true }
-  @question = :quit(loss)
+
+  // In a small window the page of rules may be open, and would hide the question in a larger one.
+  (@question, @is_showing_rules) = (:quit(loss), false)
   false
 }
 

@@ -50,7 +50,7 @@ table explain(refusal: Refusal) -> Str {
 // `save_again` is called at q, and returns what's still not saved.
 pub fn show(edit app: App, palette: ColorSupport, save_again: fn(edit App) -> Unsaved) {
   ui.with_size((columns, rows) => {
-    if columns < least_columns or rows < least_rows { return too_small(edit app) }
+    if columns < least_columns or rows < least_rows { return too_small(edit app, columns, rows) }
     take_answer(edit app)
     if app.is_showing_rules {
       rules_screen(edit app)
@@ -69,10 +69,16 @@ pub fn show(edit app: App, palette: ColorSupport, save_again: fn(edit App) -> Un
 }
 
 // The game waits, since a preview that's cut off would hide some hops.
-fn too_small(edit app: App) {
+fn too_small(edit app: App, columns: Size, rows: Size) {
+  // A question waits too, unless it's about quitting and all of it can be read.
   if app.question is some(:quit(loss)) {
+    asked = wording(:quit(loss))
+    if columns == 0 or tui.wrap([words(asked)], columns).size > rows {
+      return ui.text("Enlarge the window to quit.", style: ink.warning)
+    }
+
     take_answer(edit app)
-    return ui.text(wording(:quit(loss)), style: ink.warning)
+    return ui.text(asked, style: ink.warning)
   }
 
   ui.text(

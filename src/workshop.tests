@@ -151,6 +151,18 @@ test "q asks first in a window that's too small, too" {
   expect player.session.has_quit()
 }
 
+test "in a window that's too small for the question, no key answers it" {
+  var player = Player {}
+  _ = player.tap("ef")
+  player.session.resize((30, 1))
+  expect player.tap("q{each("y", " ")}").contains("Enlarge the window")
+  expect not player.session.has_quit()
+  player.session.resize((30, 3))
+  expect player.tap("").contains("Quit and lose your edits?")
+  _ = player.tap("y")
+  expect player.session.has_quit()
+}
+
 test "the page of rules doesn't hide the question about quitting" {
   var player = Player {}
   before = player.tap("ef")
