@@ -61,7 +61,10 @@ fn play<E>(keys: fn(net.Conn, edit tui.Pane) fails E) {
   var screen = tui.Pane.new(80, 24, 0)
   keys(terminal, edit screen)
   terminal.add("q".bytes)
+  finish(child, terminal)
+}
 
+fn finish(child: exec.Child, terminal: net.Conn) {
   // Read to the end, since it can't end while the terminal's buffer is full.
   while tasks.limit_waits(10s, () => terminal.next()) is not none {}
   if not exec.wait_for_end(child) is :exited(0) { panic("it didn't end cleanly") }
@@ -74,6 +77,26 @@ fn check_refused(file: Str) {
   var screen = tui.Pane.new(80, 24, 0)
   wait_for(terminal, edit screen, "another game is using it")
   if not exec.wait_for_end(child) is :exited(1) { panic("a second game didn't exit 1") }
+}
+
+// Renames all twelve levels of the full file once it can't be saved, and has them printed.
+fn check_unsaved_levels() {
+  child = start_game("game")
+  terminal = Exec.stream(child, :input) else panic("it has no terminal")
+  var screen = tui.Pane.new(80, 24, 0)
+  wait_for(terminal, edit screen, "Level 15: Slow")
+  io.save("game", io.read_text("game") + "\n")
+  for number in 1..=12 {
+    terminal.add("enNew {number}\r\rr".bytes)
+    wait_for(terminal, edit screen, "Level {14 + number}: New {number}")
+    terminal.add("n".bytes)
+  }
+
+  terminal.add("q".bytes)
+  wait_for(terminal, edit screen, "Quit and lose unsaved levels?")
+  terminal.add("y".bytes)
+  wait_for(terminal, edit screen, "level \"New 12\"")
+  finish(child, terminal)
 }
 
 fn main() {
@@ -114,4 +137,6 @@ fn main() {
     terminal.add("ss\t\rh".bytes)
     wait_for(terminal, edit screen, "You're 5 rubs from home")
   })
+
+  check_unsaved_levels()
 }
