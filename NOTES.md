@@ -2,8 +2,7 @@
 
 ## Open questions
 - **Is a paste of only a level's last few lines "a level" (rule 17)?** It's taken not to be. If a paste has lost its heading and its cloths, and each line that's left would fit the level above, such as another frog, a pad or `rubs`, the file is just what a hand edit of that level would make. So it's read as that, and if the level is then refused, its heading is given.
-- **Does a level lose its tick if it's given fewer rubs than the tick took?** No, since the puzzle is the same (rule 10). So the file may hold a win of up to six rubs for any level of mine, whatever it allows now.
-- **Is "my second game" one on the same computer?** It's taken to be. A limit can't name a file beside FILE, so the lock is in /tmp, and a game on another computer or in a container doesn't see it. Neither would write over the other's saves. Another user of the computer could also take the lock first, as `stet check` warns, and so keep me out or make my saves fail. The alternative is the old lock beside the file, with access to edit anything.
+- **Should q ask about what I took out of the file myself during the game?** It doesn't. What's unsaved is judged by the game's last save, so a level that was saved, and then cut or written over in an editor, counts as deleted by me (rule 11).
 
 ## Rules that must always hold
 1. Charge never appears or vanishes, except when I rub the rod or something is grounded on the tray.
@@ -48,6 +47,7 @@
 - In a window smaller than 80 by 24 the game waits, and only q works. It still asks first if I'd lose edits, a level or a win, and asking closes the page of rules. If the window is too small for the whole question, no key answers it until the window is enlarged, but Ctrl-C still works.
 - A puzzle is a level's table, frogs, pads and cloths. The order of the cloths doesn't count, and nor does the number of rubs.
 - Two levels with the same puzzle don't share a star. Each has its own best win, so a copy of a level that has a star starts without one. But if a hand edit removes one such twin, or changes its puzzle, its win goes to another, since that puzzle earned it: to one with no win if there is one, and otherwise to the most alike, which keeps the better of the two.
+- A level keeps its tick if it's given fewer rubs than the tick took, since the puzzle is the same (rule 10). So the file may hold a win of up to six rubs for any level of mine, whatever it allows now.
 - Frogs side by side don't touch at the start if one is on glass, as in play, so the workshop accepts them.
 - A level that's set to fewer rubs than its par is refused, in the workshop and in the file (rule 7). The par is still at most four, however many rubs are set.
 - A number of rubs that's set stays set, even if it happens to be par plus one.
@@ -61,6 +61,7 @@
 - Deleting a level opens the one that moves up into its place, or the one before it if it was the last.
 - A file that doesn't say which level I'm on opens on the first of mine, or on level 1 if I have none. If the level that I was on has been taken out by hand, it opens the one with that number, or else the last.
 - A file in a folder that's missing or can't be written still opens, and its saves fail. A file in a missing folder can't be marked as in use. Saves also fail if the lock can't be made in /tmp.
+- A second game means one on the same computer. The lock is in /tmp, so a game on another computer or in a container doesn't see it, though neither would write over the other's saves. Another user of the computer could take the lock first, as `stet check` warns, and so keep me out or make my saves fail.
 - If the file is edited while a game runs on it, the game won't write over the edit or merge with it, so whatever is won or built after that isn't saved. The screen says that nothing more will be saved until I quit and start the game again. Saving does go on if the edit is taken back exactly, or the file is deleted.
 - While saves are failing, the message takes the place of the level's tip.
 - A file is damaged if it says twice which level is open, or has a win in fewer rubs than the par, in more than a built-in level allows, or in more than six.

@@ -63,7 +63,7 @@ Your levels, each level's best win and the level that you're on are saved at eac
 
 If the last save failed, `q` tries once more. If you'd still lose a level or a win, it says so and asks, and only `y` quits. It doesn't ask about a deletion or the level that you're on, and Ctrl-C never asks. Either way, a game that ends unsaved says "not saved" on standard error, and then prints each of your levels that wasn't saved, for you to paste back.
 
-A second game on a file that's in use exits 1, by whatever path or symbolic link it names the file. The lock is an empty folder in /tmp, whose name begins with `frogs-lock-`, and can be left there. It keeps out games on the same computer, but not one that has a different /tmp. Those folders, FILE and `.frogs` are all that the program may read or edit. A `.lock` file that an earlier version left beside your file can be deleted.
+A second game on a file that's in use exits 1, by whatever path or symbolic link it names the file. The lock is an empty folder in /tmp, whose name begins with `frogs-lock-`, and can be left there. It keeps out games on the same computer, but not one that has a different /tmp. It can also miss a second game if a link is put in or taken out during the first. Neither game then writes over the other's saves. Those folders, FILE and `.frogs` are all that the program may read or edit. A `.lock` file that an earlier version left beside your file can be deleted.
 
 To add a friend's level, quit the game and paste it at the end of the file. A level is written like this:
 
@@ -105,6 +105,7 @@ These hold of your levels and wins while the game runs.
 - **Stars.** A move can change only the best win of the level in play, and only by winning it. That a win does earn its star or tick, and that a worse win doesn't take a star away, are only tested.
 - **Your levels.** Adding a level changes no other level or win, and is refused just when you have twelve. Replacing one changes no other, and keeps its win just when the table, frogs, pads and cloths are the same. Deleting one leaves the others in order, each with its own win.
 - **Drafts.** An edit that's refused leaves the draft alone, and no edit changes the number of rubs except setting it. A draft that passes the check makes a level with just its title, table, cloths, frogs and pads, and each pad on a wooden square of its own. That level allows just the rubs that you set, or one more than its par if they're automatic, and never fewer than its par. Which drafts are refused, and that the par is right, are only tested.
+- **Quitting.** Each level of yours is either listed as unsaved, or is in the game as it was last saved. If no win is listed as unsaved, each is in that save too, for a level that's just the same and in as few rubs. Nothing is listed if your levels and wins are just as they were saved. The game asks just when something is listed or a draft has edits. It's only tested that `q` goes through these steps with what was really saved, that levels which are alike in every way are counted one by one, and that a deletion isn't asked about.
 
 The workshop's steps are proved one at a time. It's only tested that a draft starts as a copy of its level, that undo takes back an edit, and that the level which is then added, replaced or deleted is the one that you chose.
 
@@ -124,7 +125,9 @@ A level has a pad for each frog and at least one cloth, and its frogs start on s
 - The keys, in each form that terminals send them, and that any key but Ctrl-C and Ctrl-Z closes the page of rules and does nothing else. Alt with a key arrives as two keys, Esc and then that key.
 - The lit row and column and the stars, including a win of the whole game from the keyboard.
 - The workshop's keys, limits, questions and refusals, that its screen shows the draft after random edits, and that undo goes back through each.
-- The file reads back as it was written, with each level's rubs, and one from before rubs could be set opens as it did. Each win stays with its puzzle when levels are shuffled, cut or renamed by hand, or given fewer rubs than the win took. Damage is refused with its line.
+- The file reads back as it was written, with each level's rubs, and one from before rubs could be set opens as it did. Each win stays with its puzzle when levels are shuffled, cut or renamed by hand, or given fewer rubs than the win took. Twins keep their marks through one random edit of each kind, and no win is dropped through several while a twin has none.
+- Damage is refused with its line, and random damage in a level that's pasted at the end with one of the pasted lines. The exception is a paste that has lost its heading and cloths, and whose few lines would fit the level above: those are read as part of that level.
+- After random play while saves fail and recover, `q` asks just when the file lacks a level or a win, and just the missing levels are printed. With random keys and windows, a key answers a question only if all of it is on the screen.
 - On a simulated machine: a kill, a full or failing disk, a power cut at each step of a save, several games on one file, and an edit while the game runs. The built program refuses a second game too, through a link and after an edit.
 - The built program checks the slowest level that a search could find within two seconds. A release build takes about 0.03 s. With six rubs, the slowest hint on that level takes about a second.
 
