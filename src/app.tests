@@ -1,6 +1,6 @@
 // Keeps, replaces and deletes levels from the keyboard.
-import ./player { Player, build_far_pad, escape, go_to, widen, win_far_pad }
-import ./sight { Sight }
+import ./testing/player { Player, build_far_pad, escape, go_to, widen, win_far_pad }
+import ./testing/sight { Sight }
 
 // The header's marks for the player's own levels.
 fn own_marks(screen: Str) -> Text { screen.lines()[0].words().list()[5 + 14..].join("") }

@@ -1,27 +1,12 @@
 // Plays the real program on terminals of each kind, and checks that what it draws can be seen. The
 // library changes each color to one that the terminal has, so a Session can't show this.
 import colors
-import sockets { FakeSignals }
-import system { FakeDisk, FakeEnv, FakeLog, FakeStdin, FakeStdout }
-import unix { FakeTerminal }
 import extra/tui { Color, Run, Style }
 import ./level { Level }
 import ./levels
 import ./main as program
 
-fn with_home() -> FakeEnv {
-  var env = FakeEnv.new()
-  env.vars["HOME"] = "."
-  env
-}
-
-with Env = with_home(),
-  Fs, Disk, FileInfo, FileControl = FakeDisk.new(),
-  Log = FakeLog.new(),
-  Signals = FakeSignals.new(),
-  Stdin = FakeStdin { input: [], stays_open: true },
-  Stdout, Console = FakeStdout.new(),
-  Terminal = FakeTerminal.new()
+with program
 
 const end_of_frame = "\x1b[?2026l"
 

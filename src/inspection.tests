@@ -1,7 +1,7 @@
 import random
 import ./draft { Edit }
 import ./levels
-import ./samples { edited, square }
+import ./testing/samples { edited, square }
 import ./turn { Move }
 
 fn verdict(number: Int, changes: [Edit]) -> Text {

@@ -1,5 +1,5 @@
 import random
-import ./samples
+import ./testing/samples
 
 const far_pad = """
   level "Far Pad"

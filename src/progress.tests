@@ -1,4 +1,4 @@
-import ./samples { far_pad }
+import ./testing/samples { far_pad }
 
 test "there's room for twelve levels, and then for a replacement" {
   var progress = Progress.new()

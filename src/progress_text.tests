@@ -1,5 +1,5 @@
 import random
-import ./samples { far_pad }
+import ./testing/samples { far_pad }
 
 // On level 15, with a star there and on level 3.
 fn sample() -> Progress {

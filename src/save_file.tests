@@ -6,8 +6,8 @@ import server/scenarios {
 }
 import ./level_text
 import ./main as program
-import ./samples
-import ./player { Player, build_far_pad, build_far_pad_with, go_to, widen, win_far_pad }
+import ./testing/samples
+import ./testing/player { Player, build_far_pad, build_far_pad_with, go_to, widen, win_far_pad }
 
 fn screen(game: HostProcess) -> Text {
   var pane = tui.Pane.new(80, 24, 0)

@@ -6,11 +6,11 @@ import ./board { Direction, Square }
 import ./game { Game }
 import ./level { Level }
 import ./levels
-import ./player { Player }
+import ./testing/player { Player }
 import ./progress { Progress }
-import ./samples
+import ./testing/samples
 import ./scene { Piece, Scene }
-import ./sight { Arrow, Badge, Sight, Tile }
+import ./testing/sight { Arrow, Badge, Sight, Tile }
 import ./solver
 import ./turn { Hop, Move, Turn }
 

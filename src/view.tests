@@ -1,9 +1,9 @@
 import random
 import ./board { Board, Square }
 import ./levels
-import ./player { Player }
+import ./testing/player { Player }
 import ./progress { Progress }
-import ./samples
+import ./testing/samples
 import ./solver
 import ./turn { Move }
 

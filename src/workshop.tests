@@ -1,10 +1,10 @@
 // Works the workshop from the keyboard, and reads the draft back from the screen.
 import random
 import ./app { App }
-import ./player { Player, build_far_pad_with, escape, go_to }
+import ./testing/player { Player, build_far_pad_with, escape, go_to }
 import ./progress { Unsaved }
-import ./samples { far_pad, square }
-import ./sight { Badge, Sight, Tile }
+import ./testing/samples { far_pad, square }
+import ./testing/sight { Badge, Sight, Tile }
 
 fn Player.draft(self) -> Draft { @app.workshop?.draft else panic("the workshop is closed") }
 

@@ -1,8 +1,8 @@
 // Reads the table back from the screen, as a player would. It shares no code with the drawing, so
 // whatever is drawn wrongly, left out or covered up reads wrongly.
 import extra/tui { Color, Frame, Style }
-import ./board { Board, Direction, Square, Surface }
-import ./ink
+import ../board { Board, Direction, Square, Surface }
+import ../ink
 
 pub data Badge { frog: Size, charge: Int }
 

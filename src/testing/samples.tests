@@ -1,11 +1,11 @@
 // Drafts and levels of the player's own, for the tests.
 import random
-import ./board { Square, Surface }
-import ./draft { Draft, Edit }
-import ./inspection
-import ./level { Level }
-import ./levels
-import ./turn { Cloth, Move }
+import ../board { Square, Surface }
+import ../draft { Draft, Edit }
+import ../inspection
+import ../level { Level }
+import ../levels
+import ../turn { Cloth, Move }
 
 // Counts from 1, as the player does.
 pub fn square(column: Int, row: Int) -> Square { Square { column: column - 1, row: row - 1 } }

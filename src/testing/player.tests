@@ -1,10 +1,10 @@
 // Someone at the keyboard, for the tests of the screen. A Session runs the view with no terminal.
 import extra/term_ui as ui
 import extra/tui { Frame }
-import ./app { App }
-import ./progress { Unsaved }
-import ./turn { Move }
-import ./view
+import ../app { App }
+import ../progress { Unsaved }
+import ../turn { Move }
+import ../view
 
 pub data Player {
   app: App = App.new(),
