@@ -1,9 +1,6 @@
 // Keeps, replaces and deletes levels from the keyboard.
 import ./testing/player { Player, build_far_pad, escape, go_to, widen, win_far_pad }
-import ./testing/sight { Sight }
-
-// The header's marks for the player's own levels.
-fn own_marks(screen: Str) -> Text { screen.lines()[0].words().list()[5 + 14..].join("") }
+import ./testing/sight { marks, no_wins }
 
 fn with_far_pad_won() -> Player {
   var player = Player {}
@@ -19,7 +16,7 @@ test "a level that's kept opens for play after level 14, and level 1 is as it wa
   expect opened.contains("Level 15: Far Pad") and opened.contains("Par 2   Rubs left: 3 of 3")
   _ = player.press(win_far_pad[0])
   won = player.press(win_far_pad[1])
-  expect won.contains("Perfect") and own_marks(won) == "★"
+  expect won.contains("Perfect") and marks(won) == "{no_wins}★"
   expect player.press("n").lines()[1..] == first.lines()[1..]
 }
 
@@ -54,12 +51,12 @@ test "a draft of my own level replaces it or is added, as I choose" {
   editing = player.tap("enTwin\r")
   expect player.tap("\r").contains("r to replace") and player.tap(each("\r", escape)) == editing
   added = player.tap("\ra")
-  expect added.contains("Level 16: Twin") and own_marks(added) == "★·"
+  expect added.contains("Level 16: Twin") and marks(added) == "{no_wins}★·"
 
   renamed = player.tap("penRenamed\r\rr")
-  expect renamed.contains("Level 15: Renamed") and own_marks(renamed) == "★·"
+  expect renamed.contains("Level 15: Renamed") and marks(renamed) == "{no_wins}★·"
   changed = player.tap("e{go_to(1, 2)}a\rr")
-  expect changed.contains("Par 2") and own_marks(changed) == "··"
+  expect changed.contains("Par 2") and marks(changed) == "{no_wins}··"
 }
 
 test "a thirteenth level is refused and its draft stays, but replacing one works" {
@@ -79,7 +76,7 @@ test "only my own levels can be deleted, and only after a y" {
   expect player.tap("x").contains("Delete this level")
   expect player.tap(each("n", "x", "\r", escape)) == before
   deleted = player.tap("xy")
-  expect deleted.contains("Level 14:") and own_marks(deleted) == ""
+  expect deleted.contains("Level 14:") and marks(deleted) == no_wins
   expect player.tap("x") == deleted and player.tap("y") == deleted
 }
 
@@ -117,8 +114,7 @@ test "a star stays with the puzzle that earned it, whatever I do" (steps: [Step;
     }
 
     progress = copy player.app.progress
-    marks = Sight.new(player.look(), was.board).level_marks().map(mark => mark.char)
-    expect marks == List.filled_by(progress.level_count(), index => {
+    expect marks(player.tap("")).char_list() == List.filled_by(progress.level_count(), index => {
       if starred.has(progress.level(index).title) { '★' } else { '·' }
     })
   }

@@ -1,8 +1,8 @@
 import random
 import ./draft { Edit }
 import ./levels
-import ./testing/samples { edited, square }
 import ./turn { Move }
+import ./testing/samples { edited, square }
 
 fn verdict(number: Int, changes: [Edit]) -> Text {
   draft = edited(number, changes)

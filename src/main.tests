@@ -1,5 +1,4 @@
 // These tests run the real main on a fake terminal. Time is simulated, so waiting takes no time.
-
 with main
 
 test "q quits, and the terminal is put back" {

@@ -6,8 +6,9 @@ import server/scenarios {
 }
 import ./level_text
 import ./main as program
-import ./testing/samples
 import ./testing/player { Player, build_far_pad, build_far_pad_with, go_to, widen, win_far_pad }
+import ./testing/samples
+import ./testing/sight { marks, no_wins, tip }
 
 fn screen(game: HostProcess) -> Text {
   var pane = tui.Pane.new(80, 24, 0)
@@ -44,12 +45,6 @@ fn refusal(file: Str = "game") -> Text {
   expect game.wait_for_exit(5s) == 1
   game.stderr() + game.terminal_output()
 }
-
-fn marks(shown: Str) -> Text { shown.lines()[0].words().list()[5..].join("") }
-
-fn tip(shown: Str) -> Text { shown.lines()[1..3].join(" ").words().list().join(" ") }
-
-const no_wins = "·".repeat(14)
 
 fn with_far_pad_won() -> HostProcess {
   game = start()

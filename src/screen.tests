@@ -6,13 +6,13 @@ import ./board { Direction, Square }
 import ./game { Game }
 import ./level { Level }
 import ./levels
-import ./testing/player { Player }
 import ./progress { Progress }
-import ./testing/samples
 import ./scene { Piece, Scene }
-import ./testing/sight { Arrow, Badge, Sight, Tile }
 import ./solver
 import ./turn { Hop, Move, Turn }
+import ./testing/player { Player }
+import ./testing/samples { LevelIndex }
+import ./testing/sight { Arrow, Badge, Sight, Tile }
 
 fn badge_on(frogs: [Piece], square: Square) -> Badge? {
   frog = try frogs.find_where(piece => piece.square == square)
@@ -255,8 +255,6 @@ test "the screen is true for every mix of hops that can enter one square" {
   }
 }
 
-type LevelIndex = Size where it < levels.all.size
-
 test "the screen is true all through any game" (index: LevelIndex, seed: u64) {
   var rng = random.new(seed)
   check_random_game(App.new(index), edit rng)
@@ -361,9 +359,9 @@ test "the header marks the level that's open, and each star is over the level th
   var player = Player { app: App.new(index) }
   for _ in 0..puzzle.par { _ = player.press("h\r") }
   _ = player.press("n")
-  marks = Sight.new(player.look(), puzzle.board).level_marks()
-  expect marks.map(mark => mark.char)
+  seen = Sight.new(player.look(), puzzle.board)
+  expect sight.marks(seen.text).char_list()
     == List.filled_by(levels.all.size, at => if at == index { '★' } else { '·' })
-  expect marks.map(mark => mark.style.reverse)
+  expect seen.highlights()
     == List.filled_by(levels.all.size, at => at == (index + 1) % levels.all.size)
 }

@@ -1,11 +1,12 @@
 import random
 import ./board { Board, Square }
 import ./levels
-import ./testing/player { Player }
 import ./progress { Progress }
-import ./testing/samples
 import ./solver
 import ./turn { Move }
+import ./testing/player { Player }
+import ./testing/samples { LevelIndex }
+import ./testing/sight { panel_lines, prose }
 
 const up = "\x1b[A"
 const down = "\x1b[B"
@@ -115,19 +116,6 @@ test "every level fits the screen" {
   expect puzzle.board.columns * picture.square_width + 2 <= table_width
   expect puzzle.board.rows * picture.square_height + 2 <= table_height
 }
-
-// Returns the lines of the panel beside the table, leaving out the blank ones.
-fn panel_lines(screen: Str) -> List<Text> {
-  screen.lines().filter_map(line => {
-    if not line.starts_with("│") { return none }
-    inside =
-      line.char_list()[table_width + 1..].map(char => "{char}").join("").trim_suffix("│").trim()
-    if inside.is_empty() { none } else { "{inside}" }
-  })
-}
-
-// Returns the screen's words as one line, since a sentence may be wrapped.
-fn prose(screen: Str) -> Text { screen.replace("│", "").words().list().join(" ") }
 
 test "the preview shows a bounce hop by hop, before anything is spent" {
   var player = Player { app: App.new(3) }
@@ -274,7 +262,6 @@ test "a quick player can skip the hopping and make the next move with no pause" 
   expect player.press("{down}\r\r\r").contains("Home in 2 rubs")
 }
 
-type LevelIndex = Size where it < levels.all.size
 type Lateness = Int where 0 <= it <= 500
 
 // Follows the hints for some turns, which may stop short of a win, and lines up the next.

@@ -1,10 +1,10 @@
 // Works the workshop from the keyboard, and reads the draft back from the screen.
 import random
 import ./app { App }
-import ./testing/player { Player, build_far_pad_with, escape, go_to }
 import ./progress { Unsaved }
+import ./testing/player { Player, build_far_pad_with, escape, go_to }
 import ./testing/samples { far_pad, square }
-import ./testing/sight { Badge, Sight, Tile }
+import ./testing/sight { Badge, Sight, Tile, prose }
 
 fn Player.draft(self) -> Draft { @app.workshop?.draft else panic("the workshop is closed") }
 
@@ -40,7 +40,7 @@ test "each key makes its edit" {
     == Tile { surface: :wood, pad: 2, frog: Badge { frog: 3, charge: 2 }, cursor: :white }
 
   expect player.tap("Dcb").contains("row 4: wood.")
-  cloths = player.tap("165").lines()[20].words().list().join(" ")
+  cloths = prose(player.tap("165").lines()[20])
   expect cloths == "Cloths 1[fur -3] 2 wool -2 3 felt -1 4 cotton +1 5 silk +2 6[vinyl +3]"
 }
 
@@ -190,7 +190,7 @@ test "the question about quitting names all that would be lost, in full" {
   )
   var player = Player { unsaved: Unsaved { levels: List.filled(levels, far_pad()), has_wins } }
   before = player.tap(keys)
-  asked = player.tap("q").words().list().join(" ")
+  asked = prose(player.tap("q"))
   expect asked.contains("Quit and lose {lost}? Press y if so, or any other key to stay.")
   expect player.tap(each("q", "\r", "n", "Y")) == before and not player.session.has_quit()
   _ = player.tap("qy")

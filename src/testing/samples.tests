@@ -7,6 +7,9 @@ import ../level { Level }
 import ../levels
 import ../turn { Cloth, Move }
 
+// A test that takes one of these gets any built-in level.
+pub type LevelIndex = Size where it < levels.all.size
+
 // Counts from 1, as the player does.
 pub fn square(column: Int, row: Int) -> Square { Square { column: column - 1, row: row - 1 } }
 

@@ -1,8 +1,9 @@
-// Reads the table back from the screen, as a player would. It shares no code with the drawing, so
-// whatever is drawn wrongly, left out or covered up reads wrongly.
+// Reads the screen back, as a player would. It shares no code with the drawing, so whatever is
+// drawn wrongly, left out or covered up reads wrongly.
 import extra/tui { Color, Frame, Style }
 import ../board { Board, Direction, Square, Surface }
 import ../ink
+import ../progress { built_in_count }
 
 pub data Badge { frog: Size, charge: Int }
 
@@ -27,16 +28,16 @@ pub data Tile {
   has_sparks: Bool = false,
 }
 
-pub data Cell { char: Char, style: Style }
+data Cell { char: Char, style: Style }
 
-pub type Sight { cells: List<List<Cell>>, board: Board }
+pub type Sight { pub readonly text: Text, cells: List<List<Cell>>, board: Board }
 
 pub fn Sight.new(frame: Frame, board: Board) -> Sight {
   cells = frame.runs().map(row => row.flat_map(run => {
     run.text.char_list().map(char => Cell { char, style: run.style })
   }))
 
-  Sight { cells, board }
+  Sight { text: frame.text(), cells, board }
 }
 
 // The three rows of a square. The table is centered in 49 by 15 cells, below four rows and right of
@@ -122,19 +123,36 @@ pub fn Sight.tile(self, square: Square) -> Tile {
 
 pub fn Sight.shade(self, square: Square) -> Color { @cells_of(square)[0][0].style.background }
 
-// The marks to the right of the game's name.
-pub fn Sight.level_marks(self) -> List<Cell> { @cells[0][24..].filter(cell => cell.char != ' ') }
-
-fn Sight.words_in(self, row: Int, first_column: Int, end_column: Int) -> Text {
-  cells = @cells[row]
-  text = text_of(cells[min(first_column, cells.size)..min(end_column, cells.size)])
-  text.words().list().join(" ")
+// The header's mark for each level, to the right of the game's name.
+pub fn marks(screen: Str) -> Text {
+  screen.lines()[0].trim_prefix("Frogs and the Rubbed Rod").replace(" ", "")
 }
 
-// The panel beside the table, as one line, since a long hop is wrapped.
-pub fn Sight.panel(self) -> Text {
-  List.filled_by(15, at => @words_in(4 + at, 52, 79)).filter(line => line != "").join(" ")
+// The marks of the built-in levels before any is won.
+pub const no_wins = "·".repeat(built_in_count)
+
+// Says of each mark whether it's highlighted.
+pub fn Sight.highlights(self) -> List<Bool> {
+  written = @cells[0].filter(cell => cell.char != ' ')
+  written.last_items(marks(@text).char_count()).map(cell => cell.style.reverse)
 }
+
+// The words as one line, since a sentence may be wrapped.
+pub fn prose(screen: Str) -> Text { screen.replace("│", "").words().list().join(" ") }
+
+// The two rows below the header.
+pub fn tip(screen: Str) -> Text { prose(screen.lines()[1..3].join(" ")) }
+
+// The lines of the panel beside the table, leaving out the blank ones.
+pub fn panel_lines(screen: Str) -> List<Text> {
+  screen.lines()[4..19].filter_map(line => {
+    inside = line.char_list()[52..79].map(char => "{char}").join("").trim()
+    if inside.is_empty() { none } else { "{inside}" }
+  })
+}
+
+// The panel as one line, since a long hop is wrapped.
+pub fn Sight.panel(self) -> Text { panel_lines(@text).join(" ") }
 
 // The panel's figures for a turn. One that isn't shown reads as 0, but there has to be a total.
 pub data Account { wiped: Int, grounded: Int, total: Int }
@@ -153,6 +171,6 @@ pub fn Sight.account(self) -> Account {
   }
 }
 
-pub fn Sight.supplies(self) -> Text { @words_in(20, 0, 80) }
+pub fn Sight.supplies(self) -> Text { prose(text_of(@cells[20])) }
 
-pub fn Sight.status(self) -> Text { @words_in(21, 0, 80) }
+pub fn Sight.status(self) -> Text { prose(text_of(@cells[21])) }
