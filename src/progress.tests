@@ -5,7 +5,8 @@ test "there's room for twelve levels, and then for a replacement" {
   for _ in 0..12 { progress.add(far_pad()) }
   expect progress.add(far_pad()) fails NoRoom {}
   progress.replace(far_pad("Last"))
-  expect progress.level_count() == 26 and progress.level(25).title == "Last"
+  expect progress.level_count() == built_in_count + 12
+  expect progress.level(built_in_count + 11).title == "Last"
 }
 
 test "a win outlasts a new title, but not a new puzzle, even if the old one comes back" {
@@ -13,23 +14,23 @@ test "a win outlasts a new title, but not a new puzzle, even if the old one come
   progress.add(far_pad())
   progress.record_win(2)
   progress.replace(far_pad("Renamed"))
-  expect progress.bests[14] == 2
+  expect progress.bests[built_in_count] == 2
   progress.replace(far_pad(column: 1))
   progress.replace(far_pad())
-  expect progress.bests[14] is none
+  expect progress.bests[built_in_count] is none
 }
 
 test "deleting a level opens the one that moves up, or else the one before" {
   var progress = Progress.new()
   for title in ["One", "Two", "Three"] { progress.add(far_pad(title)) }
   progress.record_win(3)
-  progress.open(15)
+  progress.open(built_in_count + 1)
   progress.delete()
-  expect progress.current().title == "Three" and progress.bests[14..] == [none, 3]
+  expect progress.current().title == "Three" and progress.bests[built_in_count..] == [none, 3]
   progress.delete()
-  expect progress.current().title == "One" and progress.bests[14..] == [none]
+  expect progress.current().title == "One" and progress.bests[built_in_count..] == [none]
   progress.delete()
-  expect progress.level_index == 13
+  expect progress.level_index == built_in_count - 1
 }
 
 test "a better win is unsaved, and so is a win of a level that's just like a saved one" {
@@ -39,7 +40,7 @@ test "a better win is unsaved, and so is a win of a level that's just like a sav
   var later = copy saved
   later.record_win(3)
   expect later.unsaved([saved]) == Unsaved {}
-  (index, rubs) = each((15, 2), (14, 3))
+  (index, rubs) = each((built_in_count + 1, 2), (built_in_count, 3))
   later.open(index)
   later.record_win(rubs)
   expect later.unsaved([saved]) == Unsaved { has_wins: true }

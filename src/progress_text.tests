@@ -49,7 +49,9 @@ test "what an editor adds doesn't matter" {
 
 test "a level that's pasted into an empty file opens as level 15, with no star" {
   pasted = read(level_text.write(far_pad()))
-  expect pasted.level_index == 14 and pasted.current() == far_pad() and pasted.bests[14] is none
+  expect pasted.level_index == built_in_count
+    and pasted.current() == far_pad()
+    and pasted.bests[built_in_count] is none
 }
 
 test "a star goes when any part of its puzzle is changed by hand, but not with its title" {
@@ -63,8 +65,8 @@ test "a star goes when any part of its puzzle is changed by hand, but not with i
     ("level \"Far Pad", "level \"Near Pad"),
   )
   changed = read(sample_text.replace(before, after))
-  expect changed.level_index == 14 and changed.bests[2] == 2
-  expect (changed.bests[14] is not none) == after.contains("Near")
+  expect changed.level_index == built_in_count and changed.bests[2] == 2
+  expect (changed.bests[built_in_count] is not none) == after.contains("Near")
 }
 
 test "a win stays, and the file opens, whatever number of rubs its level is given later" {
@@ -73,7 +75,7 @@ test "a win stays, and the file opens, whatever number of rubs its level is give
   used = each(2..=6)
   progress.record_win(used)
   progress.replace(far_pad(rubs: each(none, 2, 5)))
-  expect progress.bests[14] == used and read(write(progress)) == progress
+  expect progress.bests[built_in_count] == used and read(write(progress)) == progress
 }
 
 test "a star stays when the rubs are set by hand" {
@@ -84,7 +86,7 @@ test "a star stays when the rubs are set by hand" {
 test "my star and my place stay with my level when another is pasted before it" {
   friends = level_text.write(far_pad("Friend's", column: each(1, 5)))
   pasted = read(sample_text.replace("level ", "{friends}level "))
-  expect pasted.bests[14..] == [none, 2] and pasted.level_index == 15
+  expect pasted.bests[built_in_count..] == [none, 2] and pasted.level_index == built_in_count + 1
 }
 
 test "cutting out a twin that had a tick doesn't cost the other its star" {
@@ -96,7 +98,7 @@ test "cutting out a twin that had a tick doesn't cost the other its star" {
 
   text = write(progress)
   cut = read(text.trim_suffix(level_text.write(far_pad())))
-  expect cut.bests[14..] == [2] and cut.level_index == 14
+  expect cut.bests[built_in_count..] == [2] and cut.level_index == built_in_count
 }
 
 fn random_progress(edit rng: random.Rng, has_twins: Bool) -> Progress {
@@ -136,7 +138,8 @@ test "each win stays with its puzzle, however the levels are shuffled, cut and r
 ) {
   var rng = random.new(seed)
   before = random_progress(edit rng, has_twins: false)
-  var kept = List.filled_by(before.own.size, at => 14 + at).filter(_ => rng.below(4) > 0)
+  var kept =
+    List.filled_by(before.own.size, at => built_in_count + at).filter(_ => rng.below(4) > 0)
   rng.shuffle(edit kept)
   var text = "{write(before).cut_text("\n\n").0}\n"
   for index in kept {
@@ -144,7 +147,7 @@ test "each win stays with its puzzle, however the levels are shuffled, cut and r
   }
 
   after = read(text)
-  expect after.bests == before.bests[..14] + kept.map(index => before.bests[index])
+  expect after.bests == before.bests[..built_in_count] + kept.map(index => before.bests[index])
   if kept.has(before.level_index) { expect after.current().has_puzzle_of(before.current()) }
 }
 
@@ -154,8 +157,8 @@ data Entry { level: Level, best: Size? = none, is_open: Bool = false }
 fn entries(progress: Progress) -> List<Entry> {
   List.filled_by(progress.own.size, at => Entry {
     level: progress.own[at],
-    best: progress.bests[14 + at],
-    is_open: progress.level_index == 14 + at,
+    best: progress.bests[built_in_count + at],
+    is_open: progress.level_index == built_in_count + at,
   })
 }
 
@@ -172,7 +175,7 @@ fn random_twins(edit rng: random.Rng) -> Progress {
     if rng.below(3) > 0 { progress.record_win(2 + rng.below(5)) }
   }
 
-  progress.open(14 + rng.below(progress.own.size))
+  progress.open(built_in_count + rng.below(progress.own.size))
   progress
 }
 
@@ -249,9 +252,11 @@ test "after any edits and cuts, no win is dropped while a level with its puzzle 
 // This is how the game wrote a file until twins were told apart by their rubs.
 fn write_as_before(progress: Progress) -> Text {
   names = progress.own.map(level => "{fingerprint_of(level)} \"{level.title}\"")
-  var text = "open {progress.level_index + 1} {names[progress.level_index - 14]}\n"
+  var text = "open {progress.level_index + 1} {names[progress.level_index - built_in_count]}\n"
   for at, name in names {
-    if progress.bests[14 + at] is some(rubs) { text.add("won {15 + at} in {rubs} {name}\n") }
+    if progress.bests[built_in_count + at] is some(rubs) {
+      text.add("won {built_in_count + at + 1} in {rubs} {name}\n")
+    }
   }
 
   text + progress.own.map(level => "\n{level_text.write(level)}").join("")
@@ -377,5 +382,5 @@ test "README.md's example, pasted into an empty file, opens as level 15" {
   text = readme.utf8_lossy()
   after = text.cut_text("A level is written like this:\n\n").1 else panic("it has an example")
   pasted = read(after.cut_text("\n\n").0)
-  expect pasted.level_index == 14 and pasted.current().title == "Over the Foil"
+  expect pasted.level_index == built_in_count and pasted.current().title == "Over the Foil"
 }

@@ -6,6 +6,7 @@ import server/scenarios {
 }
 import ./level_text
 import ./main as program
+import ./progress { built_in_count }
 import ./testing/player { Player, build_far_pad, build_far_pad_with, go_to, widen, win_far_pad }
 import ./testing/samples
 import ./testing/sight { marks, no_wins, tip }
@@ -178,7 +179,8 @@ test "twins keep their marks when a level is cut, they're exchanged or one's rub
 
     // The level that I was on is still the one with six rubs.
     expect screen(game).contains("Rubs left: 6 of 6")
-    expect screen(game).contains("Level {14 + expected.char_count()}:") == (last_rubs == 6)
+    expect screen(game).contains("Level {built_in_count + expected.char_count()}:")
+      == (last_rubs == 6)
   })
 }
 
@@ -520,7 +522,8 @@ fn set_trouble(trouble: Trouble, is_on: Bool) {
 fn records(progress: Progress) -> List<(Size, Text)> {
   List
     .filled_by(progress.level_count(), index => {
-      (progress.bests[index] else 99, "{index < 14}{level_text.write(progress.level(index))}")
+      is_built_in = index < built_in_count
+      (progress.bests[index] else 99, "{is_built_in}{level_text.write(progress.level(index))}")
     })
     .sorted()
 }

@@ -1,7 +1,7 @@
 import random
 import ./board { Board, Square }
 import ./levels
-import ./progress { Progress }
+import ./progress { Progress, built_in_count }
 import ./solver
 import ./turn { Move }
 import ./testing/player { Player }
@@ -572,13 +572,16 @@ test "twelve hops and the totals fit the panel, though two hops change five char
 
 test "my levels follow level 14, and the header has a mark for each of the twelve" {
   var progress = Progress.new()
-  for number in 15..=26 { progress.add(samples.far_pad("Mine {number}")) }
+  for mine in 1..=12 {
+    progress.add(samples.far_pad("Mine {built_in_count + mine}"))
+  }
+
   var player = Player { app: App.resume(progress) }
   won = player.press("h\rh\r")
   expect won.contains("Level 26: Mine 26") and won.contains("Perfect")
-  expect won.lines()[0] == "Frogs and the Rubbed Rod    {" ·".repeat(25)} ★"
+  expect won.lines()[0] == "Frogs and the Rubbed Rod    {" ·".repeat(built_in_count + 11)} ★"
   expect player.press("\r").contains("Level 1: First Hop")
-  expect player.press("n".repeat(14)).contains("Level 15: Mine 15")
+  expect player.press("n".repeat(built_in_count)).contains("Level 15: Mine 15")
 }
 
 test "a title of wide characters is shown in full" {

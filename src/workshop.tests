@@ -1,7 +1,7 @@
 // Works the workshop from the keyboard, and reads the draft back from the screen.
 import random
 import ./app { App }
-import ./progress { Unsaved }
+import ./progress { Unsaved, built_in_count }
 import ./testing/player { Player, build_far_pad_with, escape, go_to }
 import ./testing/samples { far_pad, square }
 import ./testing/sight { Badge, Sight, Tile, prose }
@@ -75,7 +75,7 @@ test "a draft with fewer rubs than its par isn't kept, and can be mended" {
 }
 
 test "a draft of a built-in level starts automatic" {
-  index = each(0..14)
+  index = each(0..built_in_count)
   var player = Player { app: App.new(index) }
   _ = player.tap("e")
   expect player.rubs_shown() == automatic
@@ -199,7 +199,7 @@ test "the question about quitting names all that would be lost, in full" {
 
 test "the screen shows the draft after any edits, and undo goes back through each" (seed: u64) {
   var rng = random.new(seed)
-  var player = Player { app: App.new(rng.below(14)) }
+  var player = Player { app: App.new(rng.below(built_in_count)) }
   _ = player.tap("e")
   var drafts: List<Draft> = [player.draft()]
   keys = "wfgtABCDabcd++--123456<>[]rrR".char_list().map(key => "{key}") + ["nNew\r"]
