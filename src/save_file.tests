@@ -1,68 +1,15 @@
 // Runs the real main on a simulated machine, to see what's left in the file.
 import system { FakeDisk }
-import extra/tui
-import server/scenarios {
-  HostProcess, becomes_true, read_file, set_disk_fault, start_command, write_file,
-}
+import server/scenarios { HostProcess, read_file, set_disk_fault, write_file }
 import ./level_text
-import ./main as program
 import ./progress { built_in_count }
-import ./testing/player { Player, build_far_pad, build_far_pad_with, go_to, widen, win_far_pad }
-import ./testing/samples
+import ./testing/machine {
+  edit_by_hand, kill, on_a_machine, press, quit, refusal, rename, saved, screen, start,
+  with_far_pad_won,
+}
+import ./testing/player { Player, build_far_pad, build_far_pad_with, go_to, widen }
+import ./testing/samples { over_the_foil }
 import ./testing/sight { marks, no_wins, tip }
-
-fn screen(game: HostProcess) -> Text {
-  var pane = tui.Pane.new(80, 24, 0)
-  _ = pane.push(game.terminal_output().bytes)
-  pane.frame(0).text()
-}
-
-// Types the keys, waits for any hopping and a second more, and returns the screen.
-fn press(game: HostProcess, keys: Str) -> Text {
-  game.type_text(keys)
-  scenarios.wait(5s)
-  screen(game)
-}
-
-fn start(file: Str = "game") -> HostProcess {
-  game = start_command(file, has_terminal: true)
-  expect becomes_true(1s, () => screen(game).contains("Rubs left"))
-  game
-}
-
-fn quit(game: HostProcess) {
-  game.type_text("q")
-  expect game.wait_for_exit(5s) == 0
-}
-
-fn kill(game: HostProcess) {
-  game.signal(:kill)
-  _ = game.wait_for_exit(1s)
-}
-
-// Runs a game that has to exit with 1, and returns what it said.
-fn refusal(file: Str = "game") -> Text {
-  game = start_command(file, has_terminal: true)
-  expect game.wait_for_exit(5s) == 1
-  game.stderr() + game.terminal_output()
-}
-
-fn with_far_pad_won() -> HostProcess {
-  game = start()
-  _ = press(game, build_far_pad)
-  for keys in win_far_pad { _ = press(game, keys) }
-  game
-}
-
-fn saved() -> Text { read_file("game") else panic("the game was saved") }
-
-fn edit_by_hand(before: Str, after: Str) {
-  text = saved()
-  expect text.contains(before)
-  write_file("game", text.replace(before, after))
-}
-
-fn on_a_machine(scene: fn()) { scenarios.run(program.main, autostart: false, () => scene()) }
 
 test "a level, its star and my place outlast a kill" with scenarios {
   on_a_machine(() => {
@@ -206,20 +153,6 @@ test "making a level automatic again takes its line of rubs out of the file" wit
   })
 }
 
-const over_the_foil = """
-  level "Over the Foil"
-  row ......
-  row .===./
-  row ......
-  row #.....
-  cloths wool silk
-  frog A at 2 1 charge +1
-  pad A at 2 3
-  frog B at 4 2 charge -2
-  pad B at 4 4
-
-  """
-
 test "a level that's pasted with a number of rubs gives that many" with scenarios {
   on_a_machine(() => {
     write_file("game", "{over_the_foil}rubs 6\n")
@@ -306,28 +239,6 @@ test "a file that can't be read isn't taken for a new game" with scenarios {
   })
 }
 
-test "a second game on a file exits 1, before and after a save, and one on another plays"
-    with scenarios {
-  on_a_machine(() => {
-    first = start()
-    expect refusal().contains("another game is using it")
-    expect press(first, "n").contains("Level 2:")
-    expect refusal().contains("another game is using it")
-    expect press(start("other"), "p").contains("Level 14:")
-    quit(first)
-    expect screen(start()).contains("Level 2:")
-  })
-}
-
-test "of games that start together on one file, just one plays" with scenarios {
-  on_a_machine(() => {
-    games = [0, 1, 2].map(_ => start_command("game", has_terminal: true))
-    scenarios.wait(5s)
-    expect games.count(game => game.exit_code() == 1) == 2
-    expect games.count(game => screen(game).contains("Level 1:")) == 1
-  })
-}
-
 test "after a save fails play goes on, and the next change saves everything" with scenarios {
   on_a_machine(() => {
     game = start()
@@ -355,16 +266,6 @@ test "quitting tries a failed save once more, and says if that fails" with scena
     quit(game)
     expect (game.stderr() + game.terminal_output()).contains("not saved") != is_mended
     expect read_file("game") == if is_mended { "open 2\n" } else { none }
-  })
-}
-
-test "a game in a missing folder plays, and is saved and locked once that's there" with scenarios {
-  on_a_machine(() => {
-    game = start("later/game")
-    expect press(game, "n").contains("Saving to the file failed")
-    write_file("later/note", "")
-    expect not press(game, "n").contains("failed") and read_file("later/game") == "open 3\n"
-    expect refusal("later/game").contains("another game is using it")
   })
 }
 
@@ -463,10 +364,6 @@ test "Ctrl-C doesn't ask, but prints the level that wasn't saved" with scenarios
     game.type_text("\x03")
     expect game.wait_for_exit(5s) == 130 and printed(game) == "\n{far_pad_text()}"
   })
-}
-
-fn rename(from: Path, to: Path) {
-  scenarios.main_host().run_function(() => io.rename(from, to))
 }
 
 test "q asks in any window while the folder is away, and saves once it's back" with scenarios {
@@ -622,39 +519,4 @@ test "whichever sync of a save fails, a level counts as saved only if the file h
   expect file.save(Progress.new()) fails Problem { .. }
   is_gone = progress_text.read(io.read("game")) != earlier
   if is_gone { expect file.unsaved(earlier).levels == earlier.own }
-}
-
-test "a link to a file that's in use is in use too"
-    with Locks = LockHolder {}, Fs, Disk, FileInfo, FileControl = FakeDisk.new() {
-  _ = open("game")
-  file_details.make_symlink("game", "link")
-  expect open("link") fails Problem { reason: "another game is using it", .. }
-}
-
-test "a file is in use by any path, even once it's replaced, and its namesake elsewhere isn't"
-    with Locks = LockHolder {}, Fs, Disk, FileInfo, FileControl = FakeDisk.new() {
-  io.make_folders("mine")
-  file_details.make_symlink("mine", "linked")
-  file_details.make_symlink("mine/game", "link")
-  var file = open("mine/game").0
-  if each(true, false) {
-    file.save(Progress.new())
-    io.save("mine/game", over_the_foil)
-  }
-
-  others: List<Path> = ["link", "linked/game", "/here/mine/game", "mine/../mine/game"]
-  for other in others {
-    expect open(other) fails Problem { reason: "another game is using it", .. }
-  }
-
-  expect open("game").1 == Progress.new()
-}
-
-test "a file with the longest name is locked and saved, and nothing is left beside it"
-    with Locks = LockHolder {}, Fs, Disk, FileInfo, FileControl = FakeDisk.new() {
-  name = "x".repeat(255)
-  var file = open(system.any_path(name)).0
-  file.save(Progress.new())
-  expect open(system.any_path(name)) fails Problem { reason: "another game is using it", .. }
-  expect io.list_names(".") == [name]
 }

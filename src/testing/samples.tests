@@ -75,3 +75,18 @@ pub fn random_level(edit rng: random.Rng) -> Level {
     return inspection.inspect(draft) catch _ { continue }
   }
 }
+
+// The level in README.md.
+pub const over_the_foil = """
+  level "Over the Foil"
+  row ......
+  row .===./
+  row ......
+  row #.....
+  cloths wool silk
+  frog A at 2 1 charge +1
+  pad A at 2 3
+  frog B at 4 2 charge -2
+  pad B at 4 4
+
+  """
