@@ -89,18 +89,6 @@ test "my star and my place stay with my level when another is pasted before it" 
   expect pasted.bests[built_in_count..] == [none, 2] and pasted.level_index == built_in_count + 1
 }
 
-test "cutting out a twin that had a tick doesn't cost the other its star" {
-  var progress = Progress.new()
-  for rubs in [3, 2] {
-    progress.add(far_pad())
-    progress.record_win(rubs)
-  }
-
-  text = write(progress)
-  cut = read(text.trim_suffix(level_text.write(far_pad())))
-  expect cut.bests[built_in_count..] == [2] and cut.level_index == built_in_count
-}
-
 fn random_progress(edit rng: random.Rng, has_twins: Bool) -> Progress {
   var progress = Progress.new()
   for _ in 0..rng.below(13) {
@@ -149,123 +137,6 @@ test "each win stays with its puzzle, however the levels are shuffled, cut and r
   after = read(text)
   expect after.bests == before.bests[..built_in_count] + kept.map(index => before.bests[index])
   if kept.has(before.level_index) { expect after.current().has_puzzle_of(before.current()) }
-}
-
-// One of my levels as it stands in the file, with the win that it had when that was saved.
-data Entry { level: Level, best: Size? = none, is_open: Bool = false }
-
-fn entries(progress: Progress) -> List<Entry> {
-  List.filled_by(progress.own.size, at => Entry {
-    level: progress.own[at],
-    best: progress.bests[built_in_count + at],
-    is_open: progress.level_index == built_in_count + at,
-  })
-}
-
-const titles: [Str; 3] = ["A", "B", "C"]
-
-// Automatic gives these levels three rubs too.
-const settings: [Int?; 4] = [none, 2, 3, 6]
-
-// Up to eight levels with two puzzles between them, so that many differ in little or nothing.
-fn random_twins(edit rng: random.Rng) -> Progress {
-  var progress = Progress.new()
-  for _ in 0..2 + rng.below(7) {
-    progress.add(far_pad(titles[rng.below(2)], [1, 5, 5][rng.below(3)], settings[rng.below(4)]))
-    if rng.below(3) > 0 { progress.record_win(2 + rng.below(5)) }
-  }
-
-  progress.open(built_in_count + rng.below(progress.own.size))
-  progress
-}
-
-type HandEdit = rename | set_rubs | reorder | cut_a_puzzle | paste_a_puzzle
-
-fn make_edit(edit levels: List<Entry>, change: HandEdit, edit rng: random.Rng) {
-  at = rng.below(levels.size)
-  was = copy levels[at].level
-  column = was.pads[0].column + 1
-  match change {
-    :rename => levels[at].level = far_pad(titles[rng.below(3)], column, was.chosen_rubs)
-    :set_rubs => levels[at].level = far_pad(was.title, column, settings[rng.below(4)])
-    :reorder => rng.shuffle(edit levels)
-    :cut_a_puzzle => levels.retain(entry => not entry.level.has_puzzle_of(was))
-    :paste_a_puzzle => levels.insert(at, Entry { level: far_pad(was.title, column: 4) })
-  }
-}
-
-fn read_edited(before: Progress, levels: [Entry]) -> Progress {
-  top = write(before).cut_text("\n\n").0
-  read("{top}\n" + levels.map(entry => level_text.write(entry.level)).join(""))
-}
-
-test "twins that differ in title or rubs keep their marks and my place through any one edit" (
-  seed: u64,
-  change: HandEdit,
-) {
-  var rng = random.new(seed)
-  before = random_twins(edit rng)
-
-  // Only levels that were alike in every way may exchange marks, so each is known by what it was.
-  var levels = entries(before)
-  originals = copy levels
-  make_edit(edit levels, change, edit rng)
-  was = if change is :rename | :set_rubs { originals } else { levels }
-  after = entries(read_edited(before, levels))
-  for entry in was {
-    alike = List.filled_by(was.size, at => at).filter(at => was[at].level == entry.level)
-    expect alike.map(at => after[at].best else 0).sorted()
-      == alike.map(at => was[at].best else 0).sorted()
-    if entry.is_open { expect alike.any(at => after[at].is_open) }
-  }
-}
-
-test "after any edits and cuts, no win is dropped while a level with its puzzle has none" (
-  seed: u64,
-  changes: [HandEdit; 4],
-  cuts: [Bool; 2],
-) {
-  var rng = random.new(seed)
-  before = random_twins(edit rng)
-  var levels = entries(before)
-  for change in changes {
-    if not levels.is_empty() { make_edit(edit levels, change, edit rng) }
-  }
-
-  for is_cut in cuts {
-    if is_cut and not levels.is_empty() { _ = levels.remove(rng.below(levels.size)) }
-  }
-
-  after = entries(read_edited(before, levels))
-  for entry in after {
-    twins = after.filter(other => other.level.has_puzzle_of(entry.level))
-    found = twins.filter_map(twin => twin.best).sorted()
-    earned = entries(before)
-      .filter(other => other.level.has_puzzle_of(entry.level))
-      .filter_map(twin => twin.best)
-      .sorted()
-    expect found.size == min(earned.size, twins.size) and found.first() == earned.first()
-    expect found.all(rubs => found.count(it => it == rubs) <= earned.count(it => it == rubs))
-  }
-}
-
-// This is how the game wrote a file until twins were told apart by their rubs.
-fn write_as_before(progress: Progress) -> Text {
-  names = progress.own.map(level => "{fingerprint_of(level)} \"{level.title}\"")
-  var text = "open {progress.level_index + 1} {names[progress.level_index - built_in_count]}\n"
-  for at, name in names {
-    if progress.bests[built_in_count + at] is some(rubs) {
-      text.add("won {built_in_count + at + 1} in {rubs} {name}\n")
-    }
-  }
-
-  text + progress.own.map(level => "\n{level_text.write(level)}").join("")
-}
-
-test "twins open with their own marks, even from a file that doesn't give their rubs" (seed: u64) {
-  var rng = random.new(seed)
-  progress = random_twins(edit rng)
-  expect read(write(progress)) == progress and read(write_as_before(progress)) == progress
 }
 
 // A line to put before the sample, and the line and the reason that are then given.

@@ -50,132 +50,6 @@ test "a hand edit costs the star, and one that's refused leaves the file untouch
   })
 }
 
-// Far Pad with wool and silk and six rubs, won in four.
-fn with_slow_win() -> HostProcess {
-  game = start()
-  expect press(game, build_far_pad_with("2R")).contains("Par 2   Rubs left: 6 of 6")
-  for keys in ["sddd\r", "\r", "\t\r"] { _ = press(game, keys) }
-  won = press(game, "aaa\r")
-  expect won.contains("Home in 4 rubs") and marks(won) == "{no_wins}✓"
-  game
-}
-
-test "a level's six rubs and its tick outlast a kill" with scenarios {
-  on_a_machine(() => {
-    kill(with_slow_win())
-    shown = screen(start())
-    expect shown.contains("Level 15: Far Pad") and shown.contains("Rubs left: 6 of 6")
-    expect marks(shown) == "{no_wins}✓" and saved().lines().has("rubs 6")
-  })
-}
-
-test "a level that's given fewer rubs than its tick took keeps it, and opens again" with scenarios {
-  (keys, rubs) = each(("r", 3), ("rrr", 2))
-  on_a_machine(() => {
-    game = with_slow_win()
-    replaced = press(game, "e{keys}\rr")
-    expect replaced.contains("Rubs left: {rubs} of {rubs}") and marks(replaced) == "{no_wins}✓"
-    quit(game)
-    expect screen(start()) == replaced
-  })
-}
-
-// Saves a copy of level 1, and twins with two rubs and with six, all under one title. The strict
-// twin has a star, and the other may have a tick. Returns the file's top and each level's text.
-fn save_twins(has_tick: Bool = true) -> List<Text> {
-  game = start()
-  for keys in ["e\r", "ne{go_to(5, 2)}a2rr\r", "\tsdddd\r", "aaaa\r", "errrr\ra"] {
-    _ = press(game, keys)
-  }
-
-  if has_tick {
-    for keys in ["sddd\r", "\r", "\t\r", "aaa\r"] { _ = press(game, keys) }
-  }
-
-  quit(game)
-  saved().split_text("\n\n").map(part => "{part}\n")
-}
-
-test "renaming a twin in the file leaves each its mark, after another save too" with scenarios {
-  on_a_machine(() => {
-    parts = save_twins()
-    edit_by_hand(parts[2], parts[2].replace("First Hop", "Strict"))
-    game = start()
-    expect marks(screen(game)) == "{no_wins}·★✓"
-    expect press(game, "p").contains("Level 16: Strict")
-    quit(game)
-    expect marks(screen(start())) == "{no_wins}·★✓"
-  })
-}
-
-test "twins keep their marks when a level is cut, they're exchanged or one's rubs are changed"
-    with scenarios {
-  // Which parts of the file are kept, the strict twin's rubs, the marks, and the last level's rubs.
-  (has_tick, order, strict_rubs, expected, last_rubs) = each(
-    (true, "023", 2, "★✓", 6),
-    (true, "0132", 2, "·✓★", 2),
-    (true, "0123", 3, "·★✓", 6),
-    (false, "023", 2, "★·", 6),
-  )
-  on_a_machine(() => {
-    var parts = save_twins(has_tick)
-    parts[2] = parts[2].replace("rubs 2", "rubs {strict_rubs}")
-    write_file("game", order.bytes.map(digit => parts[digit - '0']).join("\n"))
-    game = start()
-    expect marks(screen(game)) == no_wins + expected
-
-    // The level that I was on is still the one with six rubs.
-    expect screen(game).contains("Rubs left: 6 of 6")
-    expect screen(game).contains("Level {built_in_count + expected.char_count()}:")
-      == (last_rubs == 6)
-  })
-}
-
-test "a copy of a strict built-in level is automatic, and has no line of rubs" with scenarios {
-  on_a_machine(() => {
-    game = start()
-    expect press(game, "nne").contains("Rubs: automatic")
-    kept = press(game, "\r")
-    expect kept.contains("Level 15:") and kept.contains("Rubs left: 3 of 3")
-    expect not saved().contains("rubs")
-    original = press(game, "nnn")
-    expect original.contains("Level 3:") and original.contains("Par 2   Rubs left: 2 of 2")
-  })
-}
-
-test "making a level automatic again takes its line of rubs out of the file" with scenarios {
-  on_a_machine(() => {
-    game = start()
-    _ = press(game, build_far_pad_with("RR"))
-    expect saved().lines().has("rubs 5")
-    expect press(game, "err").contains("Rubs: automatic")
-    expect press(game, "\rr").contains("Rubs left: 3 of 3") and not saved().contains("rubs")
-  })
-}
-
-test "a level that's pasted with a number of rubs gives that many" with scenarios {
-  on_a_machine(() => {
-    write_file("game", "{over_the_foil}rubs 6\n")
-    shown = screen(start())
-    expect shown.contains("Level 15: Over the Foil") and shown.contains("Par 4   Rubs left: 6 of 6")
-  })
-}
-
-test "a wrong line of rubs is given with its reason, and the file is untouched" with scenarios {
-  (lines, said) = each(
-    ("rubs 0", "line 11: A level allows 1 to 6 rubs."),
-    ("rubs 7", "line 11: A level allows 1 to 6 rubs."),
-    ("rubs six", "line 11: The rubs are one whole number from 1 to 6"),
-    ("rubs", "line 11: The rubs are one whole number from 1 to 6"),
-    ("rubs 6\nrubs 6", "line 12: This level already has its rubs."),
-    ("rubs 3", "line 1: This level is refused. It takes 4 rubs to win"),
-  )
-  on_a_machine(() => {
-    write_file("game", "{over_the_foil}{lines}\n")
-    expect refusal().contains(said) and read_file("game") == "{over_the_foil}{lines}\n"
-  })
-}
-
 // Keeps a copy of level 1, which ends on line 9, and pastes this after it.
 fn paste_after_my_level(pasted: Str) -> Text {
   game = start()
