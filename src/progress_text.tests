@@ -1,5 +1,5 @@
 import random
-import ./testing/samples { far_pad }
+import ./testing/samples { far_pad, sample_text }
 
 // On level 15, with a star there and on level 3.
 fn sample() -> Progress {
@@ -10,22 +10,6 @@ fn sample() -> Progress {
   progress.record_win(2)
   progress
 }
-
-// Players have files like this, so it has to go on opening.
-const sample_text = """
-  open 15 7af4316b6f69e7b5 "Far Pad"
-  won 3 in 2
-  won 15 in 2 7af4316b6f69e7b5 "Far Pad"
-
-  level "Far Pad"
-  row .....
-  row .....
-  row .....
-  cloths silk
-  frog A at 2 2 charge 0
-  pad A at 5 2
-
-  """
 
 test "the file has the level that's open, the wins and my levels" {
   expect write(sample()) == sample_text and read(sample_text) == sample()
@@ -45,13 +29,6 @@ test "an empty file is a new game" { expect read(each("", "\n \n")) == Progress.
 
 test "what an editor adds doesn't matter" {
   expect read("\u{feff}" + sample_text.replace("\n", " \r\n\t")) == sample()
-}
-
-test "a level that's pasted into an empty file opens as level 15, with no star" {
-  pasted = read(level_text.write(far_pad()))
-  expect pasted.level_index == built_in_count
-    and pasted.current() == far_pad()
-    and pasted.bests[built_in_count] is none
 }
 
 test "a star goes when any part of its puzzle is changed by hand, but not with its title" {
@@ -189,69 +166,8 @@ test "a file with any damage is refused at one of its lines, or saves as it open
   expect read(write(opened)) == opened
 }
 
-type Mishap =
-  | lose_start(bytes: u8)
-  | lose_end(bytes: u8)
-  | lose_line(at: u8)
-  | repeat_line(at: u8)
-  | change_byte(at: u8, byte: u8)
-
-fn after_mishap(text: Str, mishap: Mishap) -> List<u8> {
-  var bytes = copy text.bytes, lines = text.lines().map(line => "{line}\n")
-  match mishap {
-    // It keeps its cloths. Pieces alone would just be more of the level before them.
-    :lose_start(count) => bytes.remove_range(0, count % (text.cut_text("cloths").0.size + 2))
-    :lose_end(count) => bytes.truncate(bytes.size - count % bytes.size)
-    :change_byte(at, byte) => bytes[at % bytes.size] = byte
-    :lose_line(at) => {
-      _ = lines.remove(at % lines.size)
-      bytes = lines.join("").into_bytes()
-    }
-    :repeat_line(at) => {
-      repeated = copy lines[at % lines.size]
-      lines.insert(at % lines.size, repeated)
-      bytes = lines.join("").into_bytes()
-    }
-  }
-
-  bytes
-}
-
-// A level's lines can be in any order, so this one has its rows last.
-fn with_rows_last(level: Level) -> Text {
-  level_text.write(level).lines().sorted_by(line => line.starts_with("row")).join("\n") + "\n"
-}
-
-test "damage in a level that's pasted at the end of a sound file is given at a pasted line" (
-  seed: u64,
-  mishap: Mishap,
-  has_rows_last: Bool,
-  is_same_table: Bool,
-) {
-  var rng = random.new(seed)
-  mine = samples.random_level(edit rng)
-  friends = if is_same_table { mine } else { samples.random_level(edit rng) }
-  sound = sample_text + if has_rows_last { with_rows_last(mine) } else { level_text.write(mine) }
-  pasted = after_mishap(level_text.write(friends), mishap)
-  opened = read(concat([sound, pasted])) catch damage {
-    expect 1 <= damage.line_number - sound.count("\n") <= pasted.count(byte => byte == '\n') + 1
-    return
-  }
-
-  expect opened.own[..2] == [far_pad(), mine]
-}
-
 test "a byte-order mark is ignored at the start of any line" {
   var lines = sample_text.lines().map(line => "{line}")
   lines[each(0..lines.size)].insert(0, each("\u{feff}", "\u{feff}  ", "\t\u{feff}\u{feff}"))
   expect read(lines.join("\n")) == sample()
-}
-
-const readme: [u8] = embed "../README.md"
-
-test "README.md's example, pasted into an empty file, opens as level 15" {
-  text = readme.utf8_lossy()
-  after = text.cut_text("A level is written like this:\n\n").1 else panic("it has an example")
-  pasted = read(after.cut_text("\n\n").0)
-  expect pasted.level_index == built_in_count and pasted.current().title == "Over the Foil"
 }

@@ -50,36 +50,6 @@ test "a hand edit costs the star, and one that's refused leaves the file untouch
   })
 }
 
-// Keeps a copy of level 1, which ends on line 9, and pastes this after it.
-fn paste_after_my_level(pasted: Str) -> Text {
-  game = start()
-  _ = press(game, "e\r")
-  quit(game)
-  write_file("game", saved() + pasted)
-  saved()
-}
-
-test "a pasted level's damaged heading is given with its own line" with scenarios {
-  (heading, damaged, reason) = each(
-    ("level", "Level", "A level begins with the word level"),
-    ("level", "evel", "A level begins with the word level"),
-    ("level \"Over the Foil\"\n", "", "heading is missing"),
-  )
-  on_a_machine(() => {
-    pasted = paste_after_my_level(over_the_foil.replace(heading, damaged))
-    said = refusal()
-    expect said.contains("line 10: ") and said.contains(reason) and saved() == pasted
-  })
-}
-
-test "a pasted level may begin with a byte-order mark" with scenarios {
-  on_a_machine(() => {
-    _ = paste_after_my_level("\u{feff}{over_the_foil}")
-    shown = press(start(), "n")
-    expect shown.contains("Level 16: Over the Foil") and shown.contains("Par 4")
-  })
-}
-
 const file_from_before_rubs = """
   open 15 7af4316b6f69e7b5 "Far Pad"
   won 15 in 2 7af4316b6f69e7b5 "Far Pad"

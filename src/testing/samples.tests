@@ -90,3 +90,19 @@ pub const over_the_foil = """
   pad B at 4 4
 
   """
+
+// Players have files like this, so it has to go on opening.
+pub const sample_text = """
+  open 15 7af4316b6f69e7b5 "Far Pad"
+  won 3 in 2
+  won 15 in 2 7af4316b6f69e7b5 "Far Pad"
+
+  level "Far Pad"
+  row .....
+  row .....
+  row .....
+  cloths silk
+  frog A at 2 2 charge 0
+  pad A at 5 2
+
+  """
