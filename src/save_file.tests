@@ -1,13 +1,11 @@
 // Runs the real main on a simulated machine, to see what's left in the file.
 import system { FakeDisk }
-import server/scenarios { HostProcess, read_file, set_disk_fault, write_file }
+import server/scenarios { read_file, set_disk_fault, write_file }
 import ./level_text
-import ./progress { built_in_count }
 import ./testing/machine {
-  edit_by_hand, kill, on_a_machine, press, quit, refusal, rename, saved, screen, start,
-  with_far_pad_won,
+  edit_by_hand, kill, on_a_machine, press, quit, refusal, saved, screen, start, with_far_pad_won,
 }
-import ./testing/player { Player, build_far_pad, build_far_pad_with, go_to, widen }
+import ./testing/player { go_to, widen }
 import ./testing/samples { over_the_foil }
 import ./testing/sight { marks, no_wins, tip }
 
@@ -100,19 +98,6 @@ test "after a save fails play goes on, and the next change saves everything" wit
   })
 }
 
-test "quitting tries a failed save once more, and says if that fails" with scenarios {
-  is_mended = each(true, false)
-  on_a_machine(() => {
-    game = start()
-    set_disk_fault(:full)
-    _ = press(game, "n")
-    if is_mended { set_disk_fault(:ok) }
-    quit(game)
-    expect (game.stderr() + game.terminal_output()).contains("not saved") != is_mended
-    expect read_file("game") == if is_mended { "open 2\n" } else { none }
-  })
-}
-
 test "a level that's pasted in while the game runs isn't written over" with scenarios {
   on_a_machine(() => {
     game = with_far_pad_won()
@@ -141,184 +126,6 @@ test "after an edit the screen says that nothing more is saved, and the file sta
     expect refusal().contains("another game is using it")
     quit(game)
     expect saved() == pasted and not (game.stderr() + game.terminal_output()).contains("a restart")
-  })
-}
-
-// Returns what the game printed after its line about not saving, or none if it had no such line.
-fn printed(game: HostProcess) -> Text? {
-  output = game.terminal_output().replace("\r\n", "\n")
-  message = try output.cut_text("not saved: ").1
-  try message.cut('\n').1
-}
-
-fn far_pad_text(rubs: Int? = none) -> Text { level_text.write(samples.far_pad(rubs: rubs)) }
-
-// Leaves the game on level 1, after a paste that stops it from saving.
-fn with_level_pasted() -> HostProcess {
-  game = start()
-  _ = press(game, "n")
-  write_file("game", saved() + over_the_foil)
-  _ = press(game, "p")
-  game
-}
-
-test "q asks before it loses a level and a star, and the level is printed to be pasted back"
-    with scenarios {
-  on_a_machine(() => {
-    game = with_level_pasted()
-    pasted = saved()
-    _ = press(game, "sdddd\r")
-    before = press(game, build_far_pad_with("RR"))
-    expect press(game, "q").contains("Quit and lose unsaved levels and wins?")
-    expect press(game, " ") == before and before.contains("Level 15: Far Pad")
-    game.type_text("qy")
-    expect game.wait_for_exit(5s) == 0 and saved() == pasted
-    expect printed(game) == "\n{far_pad_text(rubs: 5)}"
-
-    write_file("game", pasted + (printed(game) else ""))
-    next = start()
-    expect press(next, "ppp").contains("Level 15: Over the Foil")
-    shown = press(next, "n")
-    expect shown.contains("Level 16: Far Pad") and shown.contains("Par 2   Rubs left: 5 of 5")
-  })
-}
-
-test "q doesn't ask if only my place is unsaved" with scenarios {
-  on_a_machine(() => {
-    game = with_level_pasted()
-    quit(game)
-    expect printed(game) == ""
-  })
-}
-
-test "q asks before it loses a win" with scenarios {
-  on_a_machine(() => {
-    game = with_level_pasted()
-    _ = press(game, "sdddd\r")
-    expect press(game, "q").contains("Quit and lose unsaved wins?")
-    game.type_text("y")
-    expect game.wait_for_exit(5s) == 0 and printed(game) == ""
-  })
-}
-
-test "Ctrl-C doesn't ask, but prints the level that wasn't saved" with scenarios {
-  on_a_machine(() => {
-    game = with_level_pasted()
-    _ = press(game, build_far_pad)
-    game.type_text("\x03")
-    expect game.wait_for_exit(5s) == 130 and printed(game) == "\n{far_pad_text()}"
-  })
-}
-
-test "q asks in any window while the folder is away, and saves once it's back" with scenarios {
-  on_a_machine(() => {
-    write_file("mine/note", "")
-    game = start("mine/game")
-    _ = press(game, "n")
-    rename("mine", "away")
-    _ = press(game, "p{build_far_pad}")
-    for (columns, rows) in [(80, 24), (60, 20)] {
-      game.resize(columns, rows)
-      expect press(game, "q").contains("Quit and lose unsaved levels?")
-      _ = press(game, " ")
-    }
-
-    rename("away", "mine")
-    quit(game)
-    expect printed(game) is none and screen(start("mine/game")).contains("Level 15: Far Pad")
-  })
-}
-
-type Step = next | previous | win | keep(is_renamed: Bool, replaces: Bool) | delete | break_or_mend
-type Trouble = edited_file | missing_folder | full_disk
-type Place = playing | workshop | small_window
-
-// There are only two titles, so that levels are often alike.
-fn keys_for(step: Step, progress: Progress) -> Text {
-  match step {
-    :next => "n"
-    :previous => "p"
-    :win => "r" + "h\r".repeat(progress.current().par)
-    :keep(is_renamed, replaces) => {
-      answer = if not progress.is_on_own_level() { "" } else if replaces { "r" } else { "a" }
-      "en{if is_renamed { "Other" } else { "First Hop" }}\r\r{answer}"
-    }
-    :delete => "xy"
-    :break_or_mend => ""
-  }
-}
-
-fn set_trouble(trouble: Trouble, is_on: Bool) {
-  match trouble {
-    :edited_file => {
-      text = read_file("mine/game") else panic("the game was saved")
-      write_file("mine/game", if is_on { text + "\n" } else { text[..text.size - 1] })
-    }
-    :missing_folder => if is_on { rename("mine", "away") } else { rename("away", "mine") }
-    :full_disk => set_disk_fault(if is_on { :full } else { :ok }, optional: true)
-  }
-}
-
-// Each level with its best win, from the fewest rubs up. No win counts as 99 rubs.
-fn records(progress: Progress) -> List<(Size, Text)> {
-  List
-    .filled_by(progress.level_count(), index => {
-      is_built_in = index < built_in_count
-      (progress.bests[index] else 99, "{is_built_in}{level_text.write(progress.level(index))}")
-    })
-    .sorted()
-}
-
-// Says whether each level that I had is there, with a win that's as good, and none does for two.
-fn is_all_in(had: Progress, found: Progress) -> Bool {
-  var left = records(found)
-  for (rubs, level) in records(had) {
-    at = left.find_where(record => record.1 == level) else return false
-    if left.remove(at).0 > rubs { return false }
-  }
-
-  true
-}
-
-test "q asks just when a level or a win isn't in the file, and then prints just those levels" (
-  earlier: [Step; 3],
-  later: [Step; 5],
-  trouble: Trouble,
-  place: Place,
-) with scenarios {
-  on_a_machine(() => {
-    write_file("mine/game", "open 1\n")
-    game = start("mine/game")
-
-    // This one gets the same keys, to show what the game holds.
-    var player = Player {}, is_troubled = false
-    for step in earlier[..] + [:break_or_mend] + later[..] {
-      if step == :break_or_mend {
-        is_troubled = not is_troubled
-        set_trouble(trouble, is_troubled)
-      }
-
-      keys = keys_for(step, player.app.progress)
-      _ = (press(game, keys), player.press(keys))
-    }
-
-    if place == :workshop { _ = press(game, "e") }
-    if place == :small_window { game.resize(60, 20) }
-    _ = press(game, "q")
-    has_asked = game.exit_code() is none
-    if has_asked { game.type_text("y") }
-    expect game.wait_for_exit(5s) == 0
-
-    had = copy player.app.progress
-    text = read_file("mine/game") else read_file("away/game") else panic("the file is somewhere")
-    found = progress_text.read(text)
-    expect has_asked != is_all_in(had, found)
-
-    pasted = progress_text.read(text + (printed(game) else ""))
-    for level in had.own + pasted.own {
-      copies = [had, found, pasted].map(each => each.own.count(other => other == level))
-      expect copies[2] == max(copies[0], copies[1])
-    }
   })
 }
 

@@ -86,7 +86,7 @@ fn too_small(edit app: App, columns: Size, rows: Size) {
   )
 }
 
-table wording(question: Question) -> Text {
+pub table wording(question: Question) -> Text {
   :discard_edits     => "Leave and lose your edits? Press y if so, or any other key to stay."
   :quit(loss)        => "Quit and lose {describe_loss(loss)}? Press y if so, or any other key to stay."
   :delete_level      => "Delete this level for good? Press y if so, or any other key to keep it."

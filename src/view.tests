@@ -1,4 +1,3 @@
-import random
 import ./board { Board, Square }
 import ./levels
 import ./progress { Progress, built_in_count }
@@ -478,35 +477,6 @@ test "in a window that's too small the game waits, and q still quits" {
   player.session.resize((1, 1))
   _ = player.press("q")
   expect player.session.has_quit()
-}
-
-// Each of these leads to another screen or a question, or answers one.
-const steps: [Str; 12] = ["e", "f", "?", "q", "q", "x", "n", "\r", "\x1b", " ", "a", "h\r"]
-
-const windows: [(Int, Int); 4] = [(80, 24), (80, 24), (79, 24), (60, 20)]
-
-test "a key answers a question only if all of it is on the screen" (seed: u64, has_wins: Bool) {
-  var rng = random.new(seed), player = Player { unsaved: Unsaved { has_wins } }
-  _ = player.tap("e\r")
-  for _ in 0..40 {
-    match rng.below(6) {
-      0 => player.session.resize((rng.below(40), rng.below(8)))
-      1 | 2 => player.session.resize(windows[rng.below(windows.size)])
-      else => {}
-    }
-
-    shown = player.tap("").words().list().join("")
-    if player.app.question is some(asked) {
-      var trying = copy player
-      _ = trying.tap(["y", "r", " "][rng.below(3)])
-      if trying.app.question is none {
-        expect shown.contains(wording(asked).words().list().join(""))
-      }
-    }
-
-    _ = player.tap(steps[rng.below(steps.size)])
-    if player.session.has_quit() { return }
-  }
 }
 
 test "no run of keys breaks the game" (choices: List<u8>) {

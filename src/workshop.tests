@@ -1,16 +1,10 @@
 // Works the workshop from the keyboard, and reads the draft back from the screen.
 import random
 import ./app { App }
-import ./progress { Unsaved, built_in_count }
+import ./progress { built_in_count }
 import ./testing/player { Player, build_far_pad_with, escape, go_to }
-import ./testing/samples { far_pad, square }
+import ./testing/samples { square }
 import ./testing/sight { Badge, Sight, Tile, prose }
-
-fn Player.draft(self) -> Draft { @app.workshop?.draft else panic("the workshop is closed") }
-
-fn Player.tile(edit self, column: Int, row: Int) -> Tile {
-  Sight.new(@look(), @draft().board).tile(square(column, row))
-}
 
 fn Player.rubs_shown(edit self) -> Text {
   @tap("").lines()[0].cut_text("Rubs: ").1 else panic("the setting is shown")
@@ -113,88 +107,6 @@ test "a title takes any letters, and one that's refused can be mended" {
   expect player.tap("\x7f\r").lines()[3].contains("quA? 1é{"x".repeat(17)} ")
   expect player.tap("nOther{escape}").lines()[3].contains("quA?")
   expect player.tap("u").lines()[3].contains("First Hop") and not player.session.has_quit()
-}
-
-test "Esc and q ask only if edits would be lost" {
-  var player = Player {}
-  before = player.tap("")
-  _ = player.tap("e" + each("", "w", "gu", "gw", go_to(3, 3)))
-  if each(true, false) {
-    expect player.tap(escape) == before
-  } else {
-    _ = player.tap("q")
-    expect player.session.has_quit()
-  }
-}
-
-test "only y gives up the edits, and another key does nothing else" {
-  var player = Player {}
-  before = player.tap("eg")
-  asking = each(escape, "q")
-  expect player.tap(asking).contains("lose your edits?")
-  expect player.tap(each("n", "\r", "q", "u", "t", escape, "\x1b[E")) == before
-  expect not player.session.has_quit()
-  after = player.tap("{asking}y")
-  expect if asking == "q" { player.session.has_quit() } else { after.contains("Level 1:") }
-}
-
-test "q asks first in a window that's too small, too" {
-  var player = Player {}
-  _ = player.tap(each("eg", "enHalf a tit"))
-  player.session.resize((60, 10))
-  expect player.tap("q").contains("lose your edits?")
-  expect player.tap("n").contains("80 by 24") and not player.session.has_quit()
-  _ = player.tap("q")
-  player.session.resize(each((60, 10), (80, 24)))
-  expect player.tap("").contains("lose your edits?")
-  _ = player.tap("y")
-  expect player.session.has_quit()
-}
-
-test "in a window that's too small for the question, no key answers it" {
-  var player = Player {}
-  _ = player.tap("ef")
-  player.session.resize((30, 1))
-  expect player.tap("q{each("y", " ")}").contains("Enlarge the window")
-  expect not player.session.has_quit()
-  player.session.resize((30, 3))
-  expect player.tap("").contains("Quit and lose your edits?")
-  _ = player.tap("y")
-  expect player.session.has_quit()
-}
-
-test "the page of rules doesn't hide the question about quitting" {
-  var player = Player {}
-  before = player.tap("ef")
-  _ = player.tap("?")
-  player.session.resize((60, 20))
-  _ = player.tap("q")
-  player.session.resize((80, 24))
-  expect player.tap("").contains("Quit and lose your edits?")
-  if each(true, false) {
-    expect player.tap(" ") == before and player.tile(1, 1).surface == :foil
-    expect not player.session.has_quit()
-  } else {
-    _ = player.tap("y")
-    expect player.session.has_quit()
-  }
-}
-
-test "the question about quitting names all that would be lost, in full" {
-  (keys, levels, has_wins, lost) = each(
-    ("", 1, true, "unsaved levels and wins"),
-    ("e", 0, true, "unsaved wins"),
-    ("eg", 0, false, "your edits"),
-    ("eg", 1, false, "your edits and unsaved levels"),
-    ("eg", 1, true, "your edits and unsaved levels and wins"),
-  )
-  var player = Player { unsaved: Unsaved { levels: List.filled(levels, far_pad()), has_wins } }
-  before = player.tap(keys)
-  asked = prose(player.tap("q"))
-  expect asked.contains("Quit and lose {lost}? Press y if so, or any other key to stay.")
-  expect player.tap(each("q", "\r", "n", "Y")) == before and not player.session.has_quit()
-  _ = player.tap("qy")
-  expect player.session.has_quit()
 }
 
 test "the screen shows the draft after any edits, and undo goes back through each" (seed: u64) {

@@ -5,6 +5,7 @@ import extra/tui
 import server/scenarios { HostProcess, becomes_true, read_file, start_command, write_file }
 import ../main as program
 import ./player { build_far_pad, win_far_pad }
+import ./samples { over_the_foil }
 
 pub fn on_a_machine(scene: fn()) { scenarios.run(program.main, autostart: false, () => scene()) }
 
@@ -61,4 +62,20 @@ pub fn edit_by_hand(before: Str, after: Str) {
 
 pub fn rename(from: Path, to: Path) {
   scenarios.main_host().run_function(() => io.rename(from, to))
+}
+
+// Returns what the game printed after its line about not saving, or none if it had no such line.
+pub fn printed(game: HostProcess) -> Text? {
+  output = game.terminal_output().replace("\r\n", "\n")
+  message = try output.cut_text("not saved: ").1
+  try message.cut('\n').1
+}
+
+// Leaves the game on level 1, after a paste that stops it from saving.
+pub fn with_level_pasted() -> HostProcess {
+  game = start()
+  _ = press(game, "n")
+  write_file("game", saved() + over_the_foil)
+  _ = press(game, "p")
+  game
 }

@@ -2,9 +2,12 @@
 import extra/term_ui as ui
 import extra/tui { Frame }
 import ../app { App }
+import ../draft { Draft }
 import ../progress { Unsaved }
 import ../turn { Move }
 import ../view
+import ./samples { square }
+import ./sight { Sight, Tile }
 
 pub data Player {
   app: App = App.new(),
@@ -54,6 +57,13 @@ pub fn Player.keys_for(self, move: Move) -> Text {
     + "d".repeat(move.square.column)
     + "s".repeat(move.square.row)
     + "\t".repeat((wanted - held).floor_mod(cloths.size))
+}
+
+pub fn Player.draft(self) -> Draft { @app.workshop?.draft else panic("the workshop is closed") }
+
+// Reads a square of the workshop's table, counted from 1.
+pub fn Player.tile(edit self, column: Int, row: Int) -> Tile {
+  Sight.new(@look(), @draft().board).tile(square(column, row))
 }
 
 pub const escape = "\x1b"
