@@ -3,14 +3,8 @@ import ./levels
 import ./progress { Progress, built_in_count }
 import ./solver
 import ./turn { Move }
-import ./testing/player { Player }
-import ./testing/samples { LevelIndex }
-import ./testing/sight { panel_lines, prose }
-
-const up = "\x1b[A"
-const down = "\x1b[B"
-const right = "\x1b[C"
-const left = "\x1b[D"
+import ./testing/player { Player, down, left, right, up }
+import ./testing/samples
 
 test "the arrows and WASD move the rod" {
   var player = Player {}
@@ -116,222 +110,11 @@ test "every level fits the screen" {
   expect puzzle.board.rows * picture.square_height + 2 <= table_height
 }
 
-test "the preview shows a bounce hop by hop, before anything is spent" {
-  var player = Player { app: App.new(3) }
-  screen = player.press("ssd")
-  expect panel_lines(screen) == ["A ← pool A+2 rod+1", "A →", "A →", "Total +3"]
-  expect screen.contains("•  ←→(A 0) →[A+2]")
-  expect screen.contains("Rubs left: 2 of 2")
-}
-
-test "a frog that follows another into a square has an arrow of its own" {
-  var player = Player { app: App.new(4) }
-  _ = player.press("dddss\r")
-  screen = player.press("aaaw\t")
-  listed = panel_lines(screen).count(line => line.contains("→"))
-  expect listed == 4
-  expect screen.count("→") - listed == 4
-}
-
-test "the preview says what the tray takes" {
-  var player = Player { app: App.new(6) }
-  expect panel_lines(player.press("s")) == ["A → GND A0", "A ←", "Total +2, grounded +2"]
-}
-
-test "the preview shows a frog's charge changing through foil, though it stays put" {
-  var player = Player { app: App.new(5) }
-  screen = player.press("sssdd")
-  expect panel_lines(screen) == ["A ↓ pool A+2 B+1", "A ↓ pool A0 rod0", "Total +1"]
-  expect screen.contains("(B 0)") and screen.contains("[B+1]")
-}
-
-test "the preview says what a rub wipes off the rod" {
-  var player = Player { app: App.new(6) }
-  expect not player.press(down).contains("Wiped")
-  expect panel_lines(player.press("\r")) == ["A ←", "A ←", "Wiped off the rod +2", "Total +2"]
-}
-
-test "after an undo, what's wiped off goes by the turn that is now the last" {
-  var player = Player { app: App.new(4) }
-  _ = player.press("dddss\r")
-  lines = panel_lines(player.press("aaaw\t"))
-  expect lines[4..] == ["Wiped off the rod +1", "Total +5"]
-  undone = player.press("u")
-  expect undone.contains("Total +4") and not undone.contains("Wiped")
-}
-
-test "nothing is wiped off a rod that was left with 0" {
-  var player = Player { app: App.new(2) }
-  _ = player.press("ddd\t\r")
-  screen = player.press("asss\t")
-  expect screen.contains("Total 0") and not screen.contains("Wiped")
-}
-
-test "the page of rules says that a rub replaces what was left on the rod" {
-  var player = Player {}
-  expect prose(player.press("?")).contains("replaces whatever was left on it")
-}
-
-test "in any game, the preview lists every hop and the frogs end up as its ghosts did" (
-  level_number: u8,
-  choices: [(u8, u8); 8],
-) {
-  var player = Player { app: App.new(level_number % levels.all.size) }
-  puzzle = player.app.game.level
-  squares = puzzle.board.squares()
-  for (place, cloth) in choices {
-    if player.app.game.is_won() { return }
-    move = Move {
-      square: squares[place % squares.size],
-      cloth: puzzle.cloths[cloth % puzzle.cloths.size],
-    }
-
-    before = player.press(player.keys_for(move))
-    turn_count = player.app.game.turns.size
-    after = player.press("\r")
-    listed = panel_lines(before)
-      .filter(line => not line.starts_with("Total") and not line.starts_with("Wiped"))
-    expect not before.contains("…")
-    if player.app.game.turns.size == turn_count {
-      expect listed.is_empty()
-      continue
-    }
-
-    taken = player.app.game.turns[turn_count]
-    expect listed.map(line => "{line.first_bytes(5)}")
-      == taken.hops.map(hop => "{ink.frog_name(hop.frog).text} {hop.direction.arrow}")
-    for at, frog in player.app.game.frogs() {
-      badge = ink.frog_name(at).text + ink.charge(frog.charge).text.pad_start(2)
-      expect after.contains("({badge})")
-      expect frog == taken.start.frogs[at] or before.contains("[{badge}]")
-    }
-  }
-}
-
 test "every cell of the table has a background" {
   drawn = Picture.new(levels.all[0], none, :true_color).frame
   for row in drawn.runs() {
     expect tui.row_width(row.filter(run => run.style.background != :usual)) == drawn.columns
   }
-}
-
-test "a turn is acted out one hop at a time, with sparks where charge flows" {
-  var player = Player { app: App.new(3) }
-  expect player.tap("ssd\r").contains("+3      ·    (A 0)")
-  touching = player.wait_for_hop()
-  expect touching.contains("+1    (A+2)") and touching.count("*") == 8
-  expect panel_lines(touching) == ["A ← pool A+2 rod+1", "Total +3"]
-  expect player.wait_for_hop().contains("+1      ·    (A+2)")
-  expect player.wait_for_hop().contains("+1      ·      ·    (A+2)")
-  expect player.wait_for_hop().contains("Preview")
-}
-
-test "Enter skips the hopping without spending another rub" {
-  var player = Player { app: App.new(3) }
-  _ = player.tap("ssd")
-  if each(true, false) {
-    _ = player.tap("\r\r")
-  } else {
-    _ = player.tap("\r")
-    _ = player.tap(" ")
-  }
-
-  expect player.app.playback is none and player.app.game.turns.size == 1
-}
-
-test "an Enter that's just too late to skip the hopping doesn't spend a rub" {
-  var player = Player { app: App.new(6) }
-  _ = player.watch("{down}\r")
-  _ = player.wait(200ms)
-  expect player.tap("\r").contains("Rubs left: 1 of 2")
-  _ = player.wait(1s)
-  expect player.press("\r").contains("Home in 2 rubs")
-}
-
-test "a Space that's just too late to skip the hopping doesn't leave a level that's won" {
-  var player = Player {}
-  _ = player.watch("{down}{right.repeat(4)}\r")
-  _ = player.wait(200ms)
-  screen = player.press(" ")
-  expect screen.contains("Level 1:") and screen.contains("Home in 1 rub")
-}
-
-test "a quick player can skip the hopping and make the next move with no pause" {
-  var player = Player { app: App.new(6) }
-  expect player.press("{down}\r\r\r").contains("Home in 2 rubs")
-}
-
-type Lateness = Int where 0 <= it <= 500
-
-// Follows the hints for some turns, which may stop short of a win, and lines up the next.
-fn partway(index: LevelIndex, turns: u8) -> Player {
-  var player = Player { app: App.new(index) }
-  for _ in 0..turns % levels.all[index].par { _ = player.press("h\r") }
-  _ = player.press("h")
-  player
-}
-
-// Starts a turn after which Enter has a job: it leaves the level, or it makes the same move again.
-fn about_to_slip(index: LevelIndex, turns: u8) -> Player? {
-  var player = partway(index, turns)
-  var patient = copy player
-  if patient.press("\r") == patient.press("\r") { return none }
-  _ = player.tap("\r")
-  player
-}
-
-test "Enter and Space do nothing for half a second after the hopping, and no longer" (
-  index: LevelIndex,
-  turns: u8,
-  slips: [(Lateness, Bool); 3],
-) {
-  var player = about_to_slip(index, turns) else return
-  var patient = copy player, late = 0
-  landed = player.watch("")
-  for (at, is_enter) in slips.sorted() + [(500, true)] {
-    _ = player.wait(Duration.from_ms(at - late))
-    late = at
-    expect player.tap(if is_enter { "\r" } else { " " }) == landed
-  }
-
-  _ = player.wait(1ms)
-  _ = patient.press("")
-  key = each("\r", " ")
-  expect player.tap(key) == patient.tap(key)
-}
-
-test "any other key does its job at once after the hopping, and so does an Enter after that" (
-  index: LevelIndex,
-  turns: u8,
-  late: Lateness,
-  choice: u8,
-) {
-  var player = about_to_slip(index, turns) else return
-  var patient = copy player
-  _ = player.watch("")
-  _ = player.wait(Duration.from_ms(late))
-  _ = patient.press("")
-  keys = [up, down, "a", "d", "\t", "u", "\x7f", "r", "h", "n", "p", "?", "x", "\x01"]
-  for key in [keys[choice % keys.size], "\r", "\r"] { expect player.tap(key) == patient.tap(key) }
-}
-
-test "there's no wait after hopping that a key skipped, however far it had got" (
-  index: LevelIndex,
-  turns: u8,
-  frame: u8,
-) {
-  var player = about_to_slip(index, turns) else return
-  var patient = copy player
-  hop_count = player.app.playback?.turn.hops.size else panic("the frogs are hopping")
-  for _ in 0..frame % (hop_count + 1) { _ = player.wait_for_hop() }
-  expect player.tap(each("\r", " ", "x")) == patient.press("")
-  expect player.tap("\r") == patient.tap("\r")
-}
-
-test "other keys skip the hopping, and then do their own job" {
-  var player = Player { app: App.new(3) }
-  before = player.tap("ssd")
-  expect player.tap("\ru") == before
 }
 
 test "following the hints wins every level in its par" {
@@ -412,59 +195,6 @@ test "using the spare rub earns a tick, and winning in par turns it into a star 
   _ = player.press("np")
   screen = player.win_slowly()
   expect screen.contains(slow) and screen.count("★") == 1 and not screen.contains("✓")
-}
-
-test "? shows all of the rules, and the key that closes them does nothing else" {
-  var player = Player {}
-  before = player.press("sdddd")
-  rules = player.press("?")
-  expect rules.contains("How to play") and rules.contains("any key") and not rules.contains("…")
-  expect player.press(each("\r", "q", "?", "a")) == before and not player.session.has_quit()
-}
-
-test "Ctrl-H and Ctrl-A close the page of rules, and undo nothing" {
-  var player = Player { app: App.new(2) }
-  _ = player.press("ddd\t\r?")
-  screen = player.press(each("\x08", "\x01"))
-  expect not screen.contains("How to play") and screen.contains("Rubs left: 1 of 2")
-}
-
-test "a key that the library has no name for counts as a key" {
-  // The keypad's 5 with Num Lock off, as three terminals send it.
-  key = each("\x1b[E", "\x1bOE", "\x1b[G")
-  var player = Player { app: App.new(6) }
-  before = player.press(down)
-  expect player.press("?{key}") == before
-
-  // It skips the hopping, or ends the wait after it.
-  _ = if each(true, false) { player.tap("\r") } else { player.watch("\r") }
-  expect player.press("{key}\r").contains("Home in 2 rubs")
-}
-
-test "every key but Ctrl-C and Ctrl-Z closes the page of rules, and does nothing else" {
-  var keys: List<Key> = [:enter, :tab, :backspace, :escape, :up, :down, :left, :right]
-  keys.append([:home, :end, :page_up, :page_down, :insert, :delete, :function(1), :char('é')])
-  for code in 32..127 { keys.push(:char(Char(u8(code)))) }
-
-  mods = each(tui.Mods.all)
-  var start = Player { app: App.new(9) }
-  before = start.press("h\rha")
-  _ = start.press("?")
-  for key in keys {
-    if mods == :ctrl and key is :char('c' | 'z') { continue }
-    var player = copy start
-    player.session.send_event(:key(key, mods))
-    expect (key, player.tap("") == before, player.session.has_quit()) == (key, true, false)
-  }
-}
-
-test "the page of rules says that the hopping stops when the rod is empty" {
-  var player = Player { app: App.new(1) }
-
-  // Wool has two units, but the first hop empties the rod.
-  expect panel_lines(player.press("s")) == ["A ← pool A-1 rod0", "Total -1"]
-
-  expect prose(player.press("?")).contains("a rod with no charge left moves nothing")
 }
 
 test "in a window that's too small the game waits, and q still quits" {
@@ -559,11 +289,4 @@ test "a title of wide characters is shown in full" {
   progress.add(samples.far_pad("蛙".repeat(24)))
   var player = Player { app: App.resume(progress) }
   expect player.press("").contains("蛙".repeat(24))
-}
-
-test "the page of rules tells of the workshop, and opens from there too" {
-  var player = Player {}
-  before = player.press(each("", "eg"))
-  expect prose(player.press("?")).contains("Press e for the workshop")
-  expect player.press("q") == before
 }

@@ -66,6 +66,10 @@ pub fn Player.tile(edit self, column: Int, row: Int) -> Tile {
   Sight.new(@look(), @draft().board).tile(square(column, row))
 }
 
+pub const up = "\x1b[A"
+pub const down = "\x1b[B"
+pub const right = "\x1b[C"
+pub const left = "\x1b[D"
 pub const escape = "\x1b"
 
 // Returns the keys that take the workshop's cursor to a square, counted from 1.
