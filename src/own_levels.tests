@@ -1,4 +1,5 @@
 // Keeps, replaces and deletes levels from the keyboard.
+import ./app { App }
 import ./testing/player { Player, build_far_pad, escape, go_to, widen, win_far_pad }
 import ./testing/sight { marks, no_wins }
 
