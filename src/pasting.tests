@@ -54,6 +54,14 @@ test "a pasted level may begin with a byte-order mark" with scenarios {
   })
 }
 
+test "a pasted line that would fit my level is read as part of it" with scenarios {
+  on_a_machine(() => {
+    pasted = paste_after_my_level("pad B at 5 3\n")
+    expect refusal().contains("line 3: This level is refused. There's no frog for B's pad.")
+    expect saved() == pasted
+  })
+}
+
 type Mishap =
   | lose_start(bytes: u8)
   | lose_end(bytes: u8)

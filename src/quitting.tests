@@ -2,6 +2,7 @@
 // tests have only a screen, and the rest have a file too.
 import random
 import server/scenarios { read_file, set_disk_fault, write_file }
+import ./app { App }
 import ./level_text
 import ./progress { Progress, Unsaved, built_in_count }
 import ./progress_text
@@ -76,6 +77,18 @@ test "the page of rules doesn't hide the question about quitting" {
     _ = player.tap("y")
     expect player.session.has_quit()
   }
+}
+
+test "the frogs hop on behind the question, and its answer doesn't skip that" {
+  var player = Player { app: App.new(3), unsaved: Unsaved { has_wins: true } }
+  _ = player.tap("ssd\r")
+  player.session.resize((60, 20))
+  _ = player.tap("q")
+  player.session.resize((80, 24))
+  _ = player.tap("")
+  hopped = player.wait_for_hop()
+  expect hopped.contains("Quit and lose unsaved wins?") and hopped.contains("(A+2)")
+  expect player.tap(" ").contains("Hop, hop")
 }
 
 test "the question about quitting names all that would be lost, in full" {
@@ -184,6 +197,28 @@ test "Ctrl-C doesn't ask, but prints the level that wasn't saved" with scenarios
     _ = press(game, build_far_pad)
     game.type_text("\x03")
     expect game.wait_for_exit(5s) == 130 and printed(game) == "\n{far_pad_text()}"
+  })
+}
+
+test "SIGTERM prints the level that wasn't saved, and leaves the file alone" with scenarios {
+  on_a_machine(() => {
+    game = with_level_pasted()
+    pasted = saved()
+    _ = press(game, build_far_pad)
+    game.signal(:term)
+    expect game.wait_for_exit(10s) == 128 + 15
+    expect printed(game) == "\n{far_pad_text()}" and saved() == pasted
+  })
+}
+
+test "q doesn't ask about a saved level that I wrote over during the game" with scenarios {
+  on_a_machine(() => {
+    game = start()
+    _ = press(game, build_far_pad)
+    write_file("game", "open 1\n")
+    _ = press(game, "n")
+    quit(game)
+    expect printed(game) == "" and saved() == "open 1\n"
   })
 }
 

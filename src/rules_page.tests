@@ -1,6 +1,8 @@
 import extra/tui { Key }
+import server/scenarios
 import ./app { App }
-import ./testing/player { Player, down, left }
+import ./testing/machine { on_a_machine, press, start }
+import ./testing/player { Player, down }
 import ./testing/sight { panel_lines, prose }
 
 test "? shows all of the rules, and the key that closes them does nothing else" {
@@ -16,6 +18,16 @@ test "Ctrl-H and Ctrl-A close the page of rules, and undo nothing" {
   _ = player.press("ddd\t\r?")
   screen = player.press(each("\x08", "\x01"))
   expect not screen.contains("How to play") and screen.contains("Rubs left: 1 of 2")
+}
+
+test "Alt-u closes the page of rules, and then undoes" with scenarios {
+  on_a_machine(() => {
+    game = start()
+    for keys in ["nn", "ddd\t\r"] { _ = press(game, keys) }
+    expect press(game, "?").contains("How to play")
+    shown = press(game, "\x1bu")
+    expect not shown.contains("How to play") and shown.contains("Rubs left: 2 of 2")
+  })
 }
 
 test "a key that the library has no name for counts as a key" {
@@ -36,12 +48,12 @@ test "every key but Ctrl-C and Ctrl-Z closes the page of rules, and does nothing
   for code in 32..127 { keys.push(:char(Char(u8(code)))) }
 
   mods = each(tui.Mods.all)
-  var start = Player { app: App.new(9) }
-  before = start.press("h\rha")
-  _ = start.press("?")
+  var reading = Player { app: App.new(9) }
+  before = reading.press("h\rha")
+  _ = reading.press("?")
   for key in keys {
     if mods == :ctrl and key is :char('c' | 'z') { continue }
-    var player = copy start
+    var player = copy reading
     player.session.send_event(:key(key, mods))
     expect (key, player.tap("") == before, player.session.has_quit()) == (key, true, false)
   }

@@ -1,11 +1,12 @@
-// Runs the real main on a simulated machine, to see what's left in the file.
+// What's left in the file after a kill, a hand edit or a failing disk.
 import system { FakeDisk }
 import server/scenarios { read_file, set_disk_fault, write_file }
 import ./level_text
 import ./testing/machine {
-  edit_by_hand, kill, on_a_machine, press, quit, refusal, saved, screen, start, with_far_pad_won,
+  edit_by_hand, kill, on_a_machine, press, printed, quit, refusal, saved, screen, start,
+  with_far_pad_won, with_level_pasted,
 }
-import ./testing/player { go_to, widen }
+import ./testing/player { build_far_pad, go_to, widen }
 import ./testing/samples { over_the_foil }
 import ./testing/sight { marks, no_wins, tip }
 
@@ -45,6 +46,22 @@ test "a hand edit costs the star, and one that's refused leaves the file untouch
     before = read_file("game")
     expect refusal().contains("game: line 4: This level is refused. It can't be won in four rubs.")
     expect read_file("game") == before
+  })
+}
+
+test "if the level that I was on is cut out, the one with its number opens, or else the last"
+    with scenarios {
+  (keys, cut, opened) = each(("n", 1, "Three"), ("nn", 2, "Two"))
+  on_a_machine(() => {
+    texts = [("One", 5), ("Two", 1), ("Three", 4)].map(
+      ((title, column)) => level_text.write(samples.far_pad(title, column))
+    )
+    write_file("game", texts.join(""))
+    game = start()
+    _ = press(game, keys)
+    quit(game)
+    edit_by_hand(texts[cut], "")
+    expect screen(start()).contains("Level 16: {opened}")
   })
 }
 
@@ -126,6 +143,28 @@ test "after an edit the screen says that nothing more is saved, and the file sta
     expect refusal().contains("another game is using it")
     quit(game)
     expect saved() == pasted and not (game.stderr() + game.terminal_output()).contains("a restart")
+  })
+}
+
+test "saving goes on once a file that was edited is deleted" with scenarios {
+  on_a_machine(() => {
+    game = with_level_pasted()
+    expect press(game, build_far_pad).contains("it was edited")
+    scenarios.main_host().run_function(() => io.remove("game"))
+    expect not press(game, "n").contains("failed")
+    expect saved() == "open 1\n\n{level_text.write(samples.far_pad())}"
+    quit(game)
+    expect printed(game) is none
+  })
+}
+
+test "an edit that leaves just what the game has tried to save doesn't stop it saving"
+    with scenarios {
+  on_a_machine(() => {
+    game = with_level_pasted()
+    expect press(game, "p").contains("it was edited")
+    write_file("game", "open 1\n")
+    expect not press(game, "p").contains("failed") and saved() == "open 13\n"
   })
 }
 

@@ -74,6 +74,13 @@ test "cutting out a twin that had a tick doesn't cost the other its star" {
   expect cut.bests[built_in_count..] == [2] and cut.level_index == built_in_count
 }
 
+test "a win's rubs match a twin's only if they're spelled as the game spells them" {
+  (spelling, expected) = each(("6", 1), ("06", 0))
+  twins = level_text.write(far_pad()) + level_text.write(far_pad(rubs: 6))
+  found = read("won 15 in 2 7af4316b6f69e7b5 rubs {spelling} \"Far Pad\"\n{twins}")
+  expect found.bests.find(2) == built_in_count + expected
+}
+
 // One of my levels as it stands in the file, with the win that it had when that was saved.
 data Entry { level: Level, best: Size? = none, is_open: Bool = false }
 

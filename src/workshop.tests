@@ -38,6 +38,15 @@ test "each key makes its edit" {
   expect cloths == "Cloths 1[fur -3] 2 wool -2 3 felt -1 4 cotton +1 5 silk +2 6[vinyl +3]"
 }
 
+test "a smaller table takes the cursor with it, and undo doesn't take it back" {
+  var player = Player {}
+  before = player.tap("")
+  expect player.tap("e{go_to(5, 3)}<<").contains("The table is 3 by 3. Column 3, row 3:")
+  expect player.tap("\r").contains("There's no pad for A.")
+  expect player.tap("uu").contains("The table is 5 by 3. Column 3, row 3:")
+  expect player.tap(escape) == before
+}
+
 test "r and R go through automatic and each number of rubs, and the screen lists them" {
   var player = Player {}
   expect player.tap("e").contains("r R      more, fewer rubs") and player.rubs_shown() == automatic
