@@ -1,4 +1,6 @@
 // These tests run the real main on a fake terminal. Time is simulated, so waiting takes no time.
+import ./play_keys
+
 with main
 
 test "q quits, and the terminal is put back" {
@@ -34,7 +36,7 @@ test "a second Enter leaves a level that's won only once it's over half a second
   Stdin.after(1s, "sdddd\r")
 
   // The rod is shown alone, and then each of the two hops.
-  Stdin.after(1s + view.hop_time * 3 + late, "\r")
+  Stdin.after(1s + play_keys.hop_time * 3 + late, "\r")
   Stdin.after(5s, "q")
   expect main() == 0 and Stdout.out.contains("Home in 1 rub")
   expect Stdout.out.contains("Cold Shoulder") == (late > 500ms)

@@ -1,39 +1,25 @@
 // What the screen shows, and what each key does.
 import colors { ColorSupport }
 import extra/term_ui as ui
-import extra/tui { Event, Key, Run, Style }
+import extra/tui { Run, Style }
 import ./app { App, Hint, Loss, Playback, Question }
 import ./board { Direction, Surface }
 import ./draft { Draft }
 import ./game { Refusal }
 import ./hop_list
 import ./ink { words }
+import ./keys
 import ./level { Level }
 import ./picture { Picture }
+import ./play_keys
 import ./progress { Unsaved }
 import ./rules_page
-import ./save_file { Problem }
 import ./scene { Piece }
 import ./turn { Cloth, Turn }
+import ./widgets { least_columns, least_rows, table_height, table_width }
 import ./workshop { Workshop }
 
 part workshop_view
-
-const least_columns = 80
-const least_rows = 24
-
-// The largest level, with its border.
-const table_width = 7 * picture.square_width + 2
-const table_height = 5 * picture.square_height + 2
-
-pub const hop_time = 260ms
-
-table steering_keys(direction: Direction) -> (Key, Key) {
-  :up    => (:up, :char('w'))
-  :down  => (:down, :char('s'))
-  :left  => (:left, :char('a'))
-  :right => (:right, :char('d'))
-}
 
 table explain(refusal: Refusal) -> Str {
   :already_won           => "Every frog is home."
@@ -107,8 +93,8 @@ fn describe_loss(loss: Loss) -> Text {
 
 // While a question is open, the next key answers it and does nothing else.
 fn take_answer(edit app: App) {
-  on_any_key(event => {
-    if is_for_the_terminal(event) { return false }
+  keys.on_any_key(event => {
+    if keys.is_for_the_terminal(event) { return false }
     question = app.question.take() else return false
     :key(:char(answer), :plain) = event else return true
     match (question, answer) {
@@ -124,25 +110,17 @@ fn take_answer(edit app: App) {
   })
 }
 
-// Ctrl-C and Ctrl-Z have to get through.
-fn is_for_the_terminal(event: Event) -> Bool { event is :key(:char('c' | 'z'), :ctrl) }
-
-// `intercept_keys` alone would miss a key that has no name, such as the keypad's 5.
-fn on_any_key(handler: fn(Event) -> Bool) {
-  ui.intercept_keys(handler)
-  ui.on_event(event => event is :unknown(_) and handler(event))
-}
-
 fn rules_screen(edit app: App) {
-  on_any_key(event => not is_for_the_terminal(event) and replace(edit app.is_showing_rules, false))
+  keys.on_any_key(
+    event => not keys.is_for_the_terminal(event) and replace(edit app.is_showing_rules, false)
+  )
   ui.panel("How to play", width: :fixed(least_columns), padding: (1, 0), () => rules_page.show())
 }
 
 fn play_screen(edit app: App, palette: ColorSupport) {
-  run_playback(edit app)
-  handle_keys(edit app)
+  play_keys.handle(edit app)
   header(app)
-  tip(app.game.level.tip, app.save_failure)
+  widgets.tip(app.game.level.tip, app.save_failure)
   ui.row(height: :fixed(table_height), () => {
     tabletop(app, palette)
     side_panel(app)
@@ -159,52 +137,6 @@ fn play_screen(edit app: App, palette: ColorSupport) {
     "u undo   r restart   h hint   n/p next/previous level   ? rules   q quit",
     style: ink.quiet,
   )
-}
-
-// Any key skips to the end of the turn. Enter and Space do only that, so that an impatient player
-// doesn't make a move whose preview they haven't seen. For the same reason they do nothing if they
-// come just too late to skip.
-fn run_playback(edit app: App) {
-  now = ui.elapsed()
-  on_any_key(event => {
-    is_skip_key = event is :key(:enter | :char(' '), _)
-    if is_skip_key and app.is_just_after_hopping(now) { return true }
-
-    was_playing = app.playback is not none
-    app.skip_playback()
-    was_playing and is_skip_key
-  })
-
-  if app.playback is not none and ui.every("hop", hop_time) { app.advance_playback(now) }
-}
-
-fn handle_keys(edit app: App) {
-  // A hint is shown until the next key.
-  ui.intercept_keys(_ => {
-    app.forget_hint()
-    false
-  })
-
-  for direction in Direction.all {
-    (arrow, letter) = steering_keys(direction)
-    if ui.is_pressed(arrow) or ui.is_pressed(letter) { app.move_rod(direction) }
-  }
-
-  if ui.is_pressed(:tab) or ui.is_pressed(:char('c')) { app.next_cloth() }
-  if ui.is_pressed(:enter) or ui.is_pressed(:char(' ')) { app.confirm() }
-  if ui.is_pressed(:char('u')) or is_backspace_pressed() { app.undo() }
-  if ui.is_pressed(:char('r')) { app.restart() }
-  if ui.is_pressed(:char('h')) { app.give_hint() }
-  if ui.is_pressed(:char('?')) { app.is_showing_rules = true }
-  if ui.is_pressed(:char('n')) { app.change_level(1) }
-  if ui.is_pressed(:char('p')) { app.change_level(-1) }
-  if ui.is_pressed(:char('e')) { app.open_workshop() }
-  if app.progress.is_on_own_level() and ui.is_pressed(:char('x')) { app.question = :delete_level }
-}
-
-// Some terminals send Backspace as Ctrl-H.
-fn is_backspace_pressed() -> Bool {
-  ui.is_pressed(:backspace) or ui.is_pressed(:char('h'), mods: :ctrl)
 }
 
 fn header(app: App) {
@@ -227,22 +159,6 @@ fn header(app: App) {
   })
 }
 
-fn tip(text: Str, save_failure: Problem?) {
-  ui.column(height: :fixed(2), () => match save_failure {
-    none => ui.text(text)
-    some(problem) =>
-      ui.text("Saving to the file failed: {problem.reason}. {outlook(problem)}", style: ink.warning)
-  })
-}
-
-fn outlook(problem: Problem) -> Str {
-  if problem.needs_new_start {
-    "Nothing more will be saved until you quit and start the game again."
-  } else {
-    "The next change will try again."
-  }
-}
-
 fn tabletop(app: App, palette: ColorSupport) {
   title = "Level {app.progress.level_index + 1}: {app.game.level.title}"
   drawn = if app.playback is some(shown) {
@@ -251,15 +167,7 @@ fn tabletop(app: App, palette: ColorSupport) {
     aiming_picture(app, palette)
   }
 
-  table_panel(title, drawn)
-}
-
-fn table_panel(title: Str, drawn: Picture) {
-  ui.panel(title, width: :fixed(table_width), () => ui.canvas((edit frame) => {
-    left = max(frame.columns - drawn.frame.columns, 0) / 2
-    top = max(frame.rows - drawn.frame.rows, 0) / 2
-    frame.put_frame(left, top, drawn.frame)
-  }))
+  widgets.table_panel(title, drawn)
 }
 
 fn aiming_picture(app: App, palette: ColorSupport) -> Picture {
@@ -324,23 +232,13 @@ fn supplies(app: App) {
   puzzle = app.game.level
   var cloths: List<Run> = [words("Rub with ")]
   for cloth in puzzle.cloths {
-    cloths.push(cloth_label(cloth, is_chosen: cloth == app.aim.cloth))
+    cloths.push(widgets.cloth_label(cloth, is_chosen: cloth == app.aim.cloth))
   }
 
   ui.row(() => {
     ui.styled_text(cloths, wraps: false, width: :fill)
     ui.label("Par {puzzle.par}   Rubs left: {app.game.rubs_left()} of {puzzle.rubs}")
   })
-}
-
-fn cloth_label(cloth: Cloth, is_chosen: Bool) -> Run {
-  label = "{cloth.name} {ink.charge(cloth.charge).text}"
-  style = ink.charge_style(cloth.charge)
-  if is_chosen {
-    words("[{label}]", Style { ..style, reverse: true })
-  } else {
-    words(" {label} ", style)
-  }
 }
 
 fn status(app: App) {

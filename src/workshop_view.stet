@@ -44,15 +44,15 @@ fn workshop_screen(edit app: App, palette: ColorSupport) {
     ui.label(describe_rubs(shop.draft))
   })
 
-  tip(describe_cursor(shop), app.save_failure)
+  widgets.tip(describe_cursor(shop), app.save_failure)
   ui.row(height: :fixed(table_height), () => {
-    table_panel(shop.draft.title, Picture.of_draft(shop.draft, shop.cursor, palette))
+    widgets.table_panel(shop.draft.title, Picture.of_draft(shop.draft, shop.cursor, palette))
     ui.panel(
       "Keys",
       width: :fill,
-      () => for (keys, job) in workshop_keys {
+      () => for (names, job) in workshop_keys {
         ui.row(() => {
-          ui.label(keys, style: ink.good, width: :fixed(9))
+          ui.label(names, style: ink.good, width: :fixed(9))
           ui.text(job, width: :fill)
         })
       },
@@ -75,7 +75,7 @@ fn workshop_screen(edit app: App, palette: ColorSupport) {
 
 fn handle_edit_keys(edit shop: Workshop) {
   for direction in Direction.all {
-    if ui.is_pressed(steering_keys(direction).0) { shop.move_cursor(direction) }
+    if ui.is_pressed(keys.arrow(direction)) { shop.move_cursor(direction) }
   }
 
   here = shop.cursor
@@ -104,7 +104,7 @@ fn handle_edit_keys(edit shop: Workshop) {
   if ui.is_pressed(:char('r')) { shop.step_rubs(1) }
   if ui.is_pressed(:char('R')) { shop.step_rubs(-1) }
   if ui.is_pressed(:char('n')) { shop.typed_title = "" }
-  if ui.is_pressed(:char('u')) or is_backspace_pressed() { shop.undo() }
+  if ui.is_pressed(:char('u')) or keys.is_backspace_pressed() { shop.undo() }
 }
 
 // One piece can hide another, or the surface, so this says all that's on the square.
@@ -127,7 +127,10 @@ fn describe_rubs(shown: Draft) -> Text {
 fn cloth_choices(shown: Draft) {
   var runs: List<Run> = [words("Cloths ")]
   for at, cloth in Cloth.all {
-    runs.append([words(" {at + 1}"), cloth_label(cloth, is_chosen: shown.cloths.has(cloth))])
+    runs.append([
+      words(" {at + 1}"),
+      widgets.cloth_label(cloth, is_chosen: shown.cloths.has(cloth)),
+    ])
   }
 
   ui.styled_text(runs, wraps: false)

@@ -3,6 +3,7 @@ import extra/term_ui as ui
 import extra/tui { Frame }
 import ../app { App }
 import ../draft { Draft }
+import ../play_keys
 import ../progress { Unsaved }
 import ../turn { Move }
 import ../view
@@ -33,7 +34,7 @@ pub fn Player.wait(edit self, time: Duration) -> Text {
   @tap("")
 }
 
-pub fn Player.wait_for_hop(edit self) -> Text { @wait(view.hop_time) }
+pub fn Player.wait_for_hop(edit self) -> Text { @wait(play_keys.hop_time) }
 
 // Types these keys, and returns the text on the screen just as the frogs stop hopping.
 pub fn Player.watch(edit self, keys: Str) -> Text {
