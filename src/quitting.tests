@@ -6,7 +6,7 @@ import ./app { App }
 import ./level_text
 import ./progress { Progress, Unsaved, built_in_count }
 import ./progress_text
-import ./view { wording }
+import ./question_view { wording }
 import ./testing/machine {
   on_a_machine, press, printed, quit, rename, saved, screen, start, with_level_pasted,
 }

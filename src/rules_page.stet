@@ -1,6 +1,9 @@
 // The rules, as they're shown to the player.
 import extra/term_ui as ui
+import ./app { App }
 import ./ink
+import ./keys
+import ./widgets { least_columns }
 
 const rules: [(Str, Str); 9] = [
   ("Goal", "Get every frog onto the pad with its letter before the rubs run out."),
@@ -31,7 +34,14 @@ const rules: [(Str, Str); 9] = [
   ),
 ]
 
-pub fn show() {
+pub fn show(edit app: App) {
+  keys.on_any_key(
+    event => not keys.is_for_the_terminal(event) and replace(edit app.is_showing_rules, false)
+  )
+  ui.panel("How to play", width: :fixed(least_columns), padding: (1, 0), () => list_rules())
+}
+
+fn list_rules() {
   for (heading, rule) in rules {
     ui.row(() => {
       ui.label(heading, style: ink.good, width: :fixed(7))

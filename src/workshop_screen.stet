@@ -1,5 +1,17 @@
 // What the workshop shows, and what each key does there.
-part of view
+import colors { ColorSupport }
+import extra/term_ui as ui
+import extra/tui { Run }
+import ./app { App }
+import ./board { Direction, Surface }
+import ./draft { Draft }
+import ./ink { words }
+import ./keys
+import ./picture { Picture }
+import ./question_view { wording }
+import ./turn { Cloth }
+import ./widgets { table_height }
+import ./workshop { Workshop }
 
 table surface_key(surface: Surface) -> Char {
   :wood  => 'w'
@@ -26,7 +38,7 @@ const workshop_keys: [(Str, Str); 12] = [
   ("u", "undo an edit"),
 ]
 
-fn workshop_screen(edit app: App, palette: ColorSupport) {
+pub fn show(edit app: App, palette: ColorSupport) {
   edit shop = app.workshop else return
 
   // A notice is shown until the next key.
