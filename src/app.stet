@@ -25,6 +25,10 @@ pub data Loss { edits: Bool, levels: Bool, wins: Bool }
 // What the player has to answer before anything else.
 pub type Question = discard_edits | quit(Loss) | replace_or_add(Level) | delete_level
 
+// What takes the next key, ahead of the game and the workshop. There's only one at a time, so the
+// page of rules can't hide a question.
+pub type Prompt = rules | question(Question)
+
 pub type App {
   pub readonly progress: Progress,
   pub readonly game: Game,
@@ -34,10 +38,9 @@ pub type App {
   // When the hopping ended by itself, counted from the program's start.
   hopping_ended_at: Duration? = none,
   pub readonly hint: Hint? = none,
-  pub is_showing_rules: Bool = false,
   // While this is open the game waits, and the draft is a copy of its level.
   pub workshop: Workshop? = none,
-  pub question: Question? = none,
+  pub prompt: Prompt? = none,
   // Why the last save failed, if it did.
   pub save_failure: Problem? = none,
 }
@@ -191,20 +194,19 @@ fn App.has_edits(self) -> Bool { @workshop is some(shop) and shop.has_edits() }
 pub fn App.leave_workshop(edit self) {
   claim @game == old @game and @aim == old @aim and @progress == old @progress
 
-  if @has_edits() { @question = :discard_edits } else { @workshop = none }
+  if @has_edits() { @prompt = :question(:discard_edits) } else { @workshop = none }
 }
 
 // Returns true if the program can end at once, and otherwise puts the question to the player.
 pub fn App.ask_to_quit(edit self, unsaved: Unsaved) -> Bool {
   claim result == (unsaved == Unsaved {} and not old @has_edits())
-  claim result or (@question is some(:quit(_)) and not @is_showing_rules)
+  claim result or @prompt is some(:question(:quit(_)))
   claim @progress == old @progress and @workshop == old @workshop
 
   loss = Loss { edits: @has_edits(), levels: not unsaved.levels.is_empty(), wins: unsaved.has_wins }
   if not (loss.edits or loss.levels or loss.wins) { return true }
 
-  // In a small window the page of rules may be open, and would hide the question in a larger one.
-  (@question, @is_showing_rules) = (:quit(loss), false)
+  @prompt = :question(:quit(loss))
   false
 }
 
@@ -217,7 +219,11 @@ pub fn App.keep_draft(edit self) {
     return
   }
 
-  if @progress.is_on_own_level() { @question = :replace_or_add(kept) } else { @add_level(kept) }
+  if @progress.is_on_own_level() {
+    @prompt = :question(:replace_or_add(kept))
+  } else {
+    @add_level(kept)
+  }
 }
 
 pub fn App.add_level(edit self, take kept: Level) {

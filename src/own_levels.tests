@@ -109,7 +109,7 @@ test "a star stays with the puzzle that earned it, whatever I do" (steps: [Step;
         column = if was.pads[0].column == 0 { 5 } else { 1 }
         _ = player.press("e{go_to(column, 2)}a{new_title}\r")
         answer = if is_added { "a" } else { "r" }
-        _ = player.press(if player.app.question is none { "{escape}y" } else { answer })
+        _ = player.press(if player.app.prompt is none { "{escape}y" } else { answer })
       }
       :delete => _ = player.press("xy")
     }

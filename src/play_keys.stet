@@ -52,9 +52,11 @@ fn handle_commands(edit app: App) {
   if ui.is_pressed(:char('u')) or keys.is_backspace_pressed() { app.undo() }
   if ui.is_pressed(:char('r')) { app.restart() }
   if ui.is_pressed(:char('h')) { app.give_hint() }
-  if ui.is_pressed(:char('?')) { app.is_showing_rules = true }
+  if ui.is_pressed(:char('?')) { app.prompt = :rules }
   if ui.is_pressed(:char('n')) { app.change_level(1) }
   if ui.is_pressed(:char('p')) { app.change_level(-1) }
   if ui.is_pressed(:char('e')) { app.open_workshop() }
-  if app.progress.is_on_own_level() and ui.is_pressed(:char('x')) { app.question = :delete_level }
+  if app.progress.is_on_own_level() and ui.is_pressed(:char('x')) {
+    app.prompt = :question(:delete_level)
+  }
 }

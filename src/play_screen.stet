@@ -9,13 +9,12 @@ import ./ink { words }
 import ./level { Level }
 import ./picture { Picture }
 import ./play_keys
-import ./question_view { wording }
+import ./question_view
 import ./scene { Piece }
 import ./turn { Turn }
 import ./widgets { least_columns, table_height, table_width }
 
 pub fn show(edit app: App, palette: ColorSupport) {
-  play_keys.handle(edit app)
   header(app)
   widgets.tip(app.game.level.tip, app.save_failure)
   ui.row(height: :fixed(table_height), () => {
@@ -24,7 +23,12 @@ pub fn show(edit app: App, palette: ColorSupport) {
   })
 
   supplies(app)
-  status(app)
+  if app.prompt is some(:question(asked)) {
+    question_view.ask(edit app, asked)
+  } else {
+    status(app)
+  }
+
   delete = if app.progress.is_on_own_level() { "   x delete" } else { "" }
   ui.label(
     "Arrows move the rod   Tab cloth   Enter set it down   e workshop{delete}",
@@ -34,6 +38,8 @@ pub fn show(edit app: App, palette: ColorSupport) {
     "u undo   r restart   h hint   n/p next/previous level   ? rules   q quit",
     style: ink.quiet,
   )
+
+  play_keys.handle(edit app)
 }
 
 fn header(app: App) {
@@ -139,7 +145,6 @@ fn supplies(app: App) {
 }
 
 fn status(app: App) {
-  if app.question is some(asked) { return ui.label(wording(asked), style: ink.warning) }
   if app.playback is not none {
     return ui.label("Hop, hop... Press Enter to skip.", style: ink.quiet)
   }

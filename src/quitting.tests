@@ -124,10 +124,10 @@ test "a key answers a question only if all of it is on the screen" (seed: u64, h
     }
 
     shown = player.tap("").words().list().join("")
-    if player.app.question is some(asked) {
+    if player.app.prompt is some(:question(asked)) {
       var trying = copy player
       _ = trying.tap(["y", "r", " "][rng.below(3)])
-      if trying.app.question is none {
+      if trying.app.prompt is not some(:question(_)) {
         expect shown.contains(wording(asked).words().list().join(""))
       }
     }

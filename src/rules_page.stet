@@ -35,9 +35,7 @@ const rules: [(Str, Str); 9] = [
 ]
 
 pub fn show(edit app: App) {
-  keys.on_any_key(
-    event => not keys.is_for_the_terminal(event) and replace(edit app.is_showing_rules, false)
-  )
+  keys.on_any_key(event => not keys.is_for_the_terminal(event) and app.prompt.take() is not none)
   ui.panel("How to play", width: :fixed(least_columns), padding: (1, 0), () => list_rules())
 }
 

@@ -1,12 +1,10 @@
 // Chooses the screen, and handles q, which works on them all.
 import colors { ColorSupport }
 import extra/term_ui as ui
-import extra/tui
 import ./app { App }
-import ./ink { words }
 import ./play_screen
 import ./progress { Unsaved }
-import ./question_view { take_answer, wording }
+import ./question_view
 import ./rules_page
 import ./widgets { least_columns, least_rows }
 import ./workshop_screen
@@ -16,8 +14,7 @@ import ./workshop_screen
 pub fn show(edit app: App, palette: ColorSupport, save_again: fn(edit App) -> Unsaved) {
   ui.with_size((columns, rows) => {
     if columns < least_columns or rows < least_rows { return too_small(edit app, columns, rows) }
-    take_answer(edit app)
-    if app.is_showing_rules {
+    if app.prompt is some(:rules) {
       rules_page.show(edit app)
     } else if app.workshop is not none {
       workshop_screen.show(edit app, palette)
@@ -33,17 +30,11 @@ pub fn show(edit app: App, palette: ColorSupport, save_again: fn(edit App) -> Un
   }
 }
 
-// The game waits, since a preview that's cut off would hide some hops.
+// The game waits, since a preview that's cut off would hide some hops. So does any question but
+// the one about quitting.
 fn too_small(edit app: App, columns: Size, rows: Size) {
-  // A question waits too, unless it's about quitting and all of it can be read.
-  if app.question is some(:quit(loss)) {
-    asked = wording(:quit(loss))
-    if columns == 0 or tui.wrap([words(asked)], columns).size > rows {
-      return ui.text("Enlarge the window to quit.", style: ink.warning)
-    }
-
-    take_answer(edit app)
-    return ui.text(asked, style: ink.warning)
+  if app.prompt is some(:question(asked)) and asked is :quit(_) {
+    return question_view.ask_to_quit_if_it_fits(edit app, asked, columns, rows)
   }
 
   ui.text(

@@ -8,7 +8,7 @@ import ./draft { Draft }
 import ./ink { words }
 import ./keys
 import ./picture { Picture }
-import ./question_view { wording }
+import ./question_view
 import ./turn { Cloth }
 import ./widgets { table_height }
 import ./workshop { Workshop }
@@ -39,14 +39,22 @@ const workshop_keys: [(Str, Str); 12] = [
 ]
 
 pub fn show(edit app: App, palette: ColorSupport) {
-  edit shop = app.workshop else return
+  workbench(app, palette)
+  if edit app.workshop is some(shop) and shop.typed_title is not none and app.prompt is none {
+    return title_field(edit shop)
+  }
 
-  // A notice is shown until the next key.
-  ui.intercept_keys(_ => {
-    shop.notice = none
-    false
+  ui.column(height: :fixed(2), () => match app.prompt {
+    some(:question(asked)) => question_view.ask(edit app, asked)
+    else => ui.text(app.workshop?.notice else "", style: ink.warning)
   })
 
+  ui.label("Enter check it and keep it   Esc back to the game   ? rules   q quit", style: ink.quiet)
+  handle_keys(edit app)
+}
+
+fn workbench(app: App, palette: ColorSupport) {
+  shop = app.workshop else return
   ui.row(() => {
     ui.label(
       "Workshop, on a copy of level {app.progress.level_index + 1}",
@@ -72,17 +80,22 @@ pub fn show(edit app: App, palette: ColorSupport) {
   })
 
   cloth_choices(shop.draft)
-  if shop.typed_title is not none and app.question is none { return title_field(edit shop) }
+}
 
-  ui.column(height: :fixed(2), () => {
-    ui.text(app.question.map(asked => wording(asked)) else shop.notice else "", style: ink.warning)
-  })
-
-  ui.label("Enter check it and keep it   Esc back to the game   ? rules   q quit", style: ink.quiet)
+fn handle_keys(edit app: App) {
+  edit shop = app.workshop else return
+  clear_notice_at_any_key(edit shop)
   handle_edit_keys(edit shop)
   if ui.is_pressed(:enter) { app.keep_draft() }
   if ui.is_pressed(:escape) { app.leave_workshop() }
-  if ui.is_pressed(:char('?')) { app.is_showing_rules = true }
+  if ui.is_pressed(:char('?')) { app.prompt = :rules }
+}
+
+fn clear_notice_at_any_key(edit shop: Workshop) {
+  ui.intercept_keys(_ => {
+    shop.notice = none
+    false
+  })
 }
 
 fn handle_edit_keys(edit shop: Workshop) {
@@ -149,6 +162,7 @@ fn cloth_choices(shown: Draft) {
 }
 
 fn title_field(edit shop: Workshop) {
+  clear_notice_at_any_key(edit shop)
   edit typed = shop.typed_title else return
   var is_finished = false
   ui.row(() => {
