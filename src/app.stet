@@ -19,11 +19,12 @@ const reaction_time = 500ms
 
 pub type Hint = lined_up(rubs_needed: Size) | hopeless
 
-// What quitting would lose.
-pub data Loss { edits: Bool, levels: Bool, wins: Bool }
-
 // What the player has to answer before anything else.
-pub type Question = discard_edits | quit(Loss) | replace_or_add(Level) | delete_level
+pub type Question =
+  | discard_edits
+  | quit(unsaved: Unsaved, has_edits: Bool)
+  | replace_or_add(Level)
+  | delete_level
 
 // What takes the next key, ahead of the game and the workshop. There's only one at a time, so the
 // page of rules can't hide a question.
@@ -200,13 +201,11 @@ pub fn App.leave_workshop(edit self) {
 // Returns true if the program can end at once, and otherwise puts the question to the player.
 pub fn App.ask_to_quit(edit self, unsaved: Unsaved) -> Bool {
   claim result == (unsaved == Unsaved {} and not old @has_edits())
-  claim result or @prompt is some(:question(:quit(_)))
+  claim result or @prompt is some(:question(:quit(_, _)))
   claim @progress == old @progress and @workshop == old @workshop
 
-  loss = Loss { edits: @has_edits(), levels: not unsaved.levels.is_empty(), wins: unsaved.has_wins }
-  if not (loss.edits or loss.levels or loss.wins) { return true }
-
-  @prompt = :question(:quit(loss))
+  if unsaved.levels.is_empty() and not unsaved.has_wins and not @has_edits() { return true }
+  @prompt = :question(:quit(unsaved, @has_edits()))
   false
 }
 

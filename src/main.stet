@@ -10,7 +10,6 @@ import terminal
 import extra/term_ui as ui
 import ./app { App }
 import ./level_text
-import ./progress { Unsaved }
 import ./save_file { LockHolder, Locks, SaveFile }
 import ./view
 
@@ -33,9 +32,8 @@ fn save(edit file: SaveFile, edit app: App) {
 }
 
 // On quitting there won't be a next change to try a failed save again with.
-fn save_again(edit file: SaveFile, edit app: App) -> Unsaved {
+fn retry_failed_save(edit file: SaveFile, edit app: App) {
   if app.save_failure is not none { save(edit file, edit app) }
-  file.unsaved(app.progress)
 }
 
 // Takes over the terminal, runs the view until it ends, and then puts the terminal back.
@@ -47,7 +45,10 @@ fn run_on_screen(edit sitting: Sitting) -> ui.Ending {
       ui.Options { uses_mouse: false, uses_alt: false, palette },
       (edit draft, edit provider) => with ui.View = edit provider {
         before = copy draft.app.progress
-        view.show(edit draft.app, palette, (edit app) => save_again(edit draft.file, edit app))
+        view.show(edit draft.app, palette, (edit app) => {
+          retry_failed_save(edit draft.file, edit app)
+          draft.file.unsaved(app.progress)
+        })
 
         // A change is saved before it's shown. `ui.hand_over` would drop keys that were typed
         // ahead.
@@ -72,7 +73,8 @@ fn play(path: Path) -> u8 {
     return io.report(1, "frogs: can't use the terminal: {e}")
   }
 
-  unsaved = save_again(edit sitting.file, edit sitting.app)
+  retry_failed_save(edit sitting.file, edit sitting.app)
+  unsaved = sitting.file.unsaved(sitting.app.progress)
   if sitting.app.save_failure is some(problem) { _ = report(path, "not saved: {problem.reason}") }
   for level in unsaved.levels { io.print_error("\n{level_text.write(level).trim_end()}") }
 

@@ -10,8 +10,8 @@ import ./widgets { least_columns, least_rows }
 import ./workshop_screen
 
 // This runs again after every key or timer, so it changes the state only inside a handler.
-// `save_again` is called at q, and returns what's still not saved.
-pub fn show(edit app: App, palette: ColorSupport, save_again: fn(edit App) -> Unsaved) {
+// `find_unsaved` is called at q. It may try a failed save again first, and note how that went.
+pub fn show(edit app: App, palette: ColorSupport, find_unsaved: fn(edit App) -> Unsaved) {
   ui.with_size((columns, rows) => {
     if columns < least_columns or rows < least_rows { return too_small(edit app, columns, rows) }
     if app.prompt is some(:rules) {
@@ -25,7 +25,7 @@ pub fn show(edit app: App, palette: ColorSupport, save_again: fn(edit App) -> Un
 
   // This is the q of every screen. A question, the page of rules or a title takes the key first.
   if ui.is_pressed(:char('q')) {
-    unsaved = save_again(edit app)
+    unsaved = find_unsaved(edit app)
     if app.ask_to_quit(unsaved) { ui.quit() }
   }
 }
@@ -33,7 +33,7 @@ pub fn show(edit app: App, palette: ColorSupport, save_again: fn(edit App) -> Un
 // The game waits, since a preview that's cut off would hide some hops. So does any question but
 // the one about quitting.
 fn too_small(edit app: App, columns: Size, rows: Size) {
-  if app.prompt is some(:question(asked)) and asked is :quit(_) {
+  if app.prompt is some(:question(asked)) and asked is :quit(_, _) {
     return question_view.ask_to_quit_if_it_fits(edit app, asked, columns, rows)
   }
 
