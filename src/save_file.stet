@@ -6,11 +6,13 @@ import ./progress_text
 
 pub type SaveFile {
   path: Path,
-  // What the game may have left in the file. A save that fails may still have been written.
-  own_contents: Set<List<u8>>,
-  // The game as it was last read or saved, and as any later save may have left it.
-  saved: List<Progress>,
+  // The bytes that the game last read or saved, and those of each save that has failed since. If
+  // the file holds anything else, it has been edited.
+  versions: Map<List<u8>, Version>,
 }
+
+// Whether the game may have left these bytes in the file, and if so the progress that they hold.
+type Version = may_be_saved(Progress) | never_written
 
 // The view works on a copy of its state, and a lock can't be copied, so it's kept here.
 pub shared port Locks = LockHolder { hold, is_holding }
@@ -49,7 +51,13 @@ pub fn open(path: Path) -> (SaveFile, Progress) fails Problem {
     fail Problem { reason: "line {damage.line_number}: {damage.reason}" }
   }
 
-  (SaveFile { path, own_contents: Set.of([contents]), saved: [progress] }, progress)
+  (SaveFile.holding(path, contents, progress), progress)
+}
+
+fn SaveFile.holding(path: Path, take contents: List<u8>, progress: Progress) -> SaveFile {
+  var versions = Map<List<u8>, Version>()
+  versions[contents] = :may_be_saved(progress)
+  SaveFile { path, versions }
 }
 
 // A save or an editor puts a new file in the old one's place, so the lock is on something else. The
@@ -75,20 +83,30 @@ fn identity(path: Path) -> Text fails io.Error {
 pub fn SaveFile.save(edit self, progress: Progress) fails Problem {
   renew_lock(@path)
   contents = progress_text.write(progress).into_bytes()
-  @own_contents.add(contents)
+  if not @versions.has(contents) { @versions[contents] = :never_written }
   io.update(@path, wait: 1s, found => {
-    if found is some(bytes) and not @own_contents.has(bytes) { fail edited }
+    if found is some(bytes) and not @versions.has(bytes) { fail edited }
     copy contents
   }) catch io.Error(e) {
-    // A failing disk may take the new file, and only fail to make it last.
-    if e.reason == :other { @saved.push_unique(progress) }
+    if may_have_written(e) { @versions[contents] = :may_be_saved(progress) }
     fail problem(e)
   }
 
-  (@own_contents, @saved) = (Set.of([contents]), [progress])
+  self = SaveFile.holding(@path, contents, progress)
 }
 
-pub fn SaveFile.unsaved(self, progress: Progress) -> Unsaved { progress.unsaved(@saved) }
+// A failing disk, which std reports as `other`, may take the new file and only fail to make it
+// last.
+fn may_have_written(failure: io.Error) -> Bool { failure.reason == :other }
+
+pub fn SaveFile.unsaved(self, progress: Progress) -> Unsaved {
+  saved = @versions.filter_map((_, version) => match version {
+    :may_be_saved(held) => copy held
+    :never_written => none
+  })
+
+  progress.unsaved(saved)
+}
 
 // The lock's folder may have been impossible to make at the start, or have been removed since.
 fn renew_lock(path: Path) fails Problem {
