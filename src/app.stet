@@ -130,7 +130,9 @@ pub fn App.confirm(edit self) {
   @game.commit(@aim) catch _ { return }
   @playback = @game.turns.last().map(taken => Playback { turn: taken, wiped, hops_shown: 0 })
 
-  if @game.is_won() { @progress.record_win(@game.turns.size) }
+  if @game.is_won() {
+    @progress.record_win(@progress.level_index, @game.turns.size)
+  }
 }
 
 pub fn App.advance_playback(edit self, now: Duration) {

@@ -44,19 +44,19 @@ pub fn Progress.open(edit self, index: Size) {
   @level_index = index
 }
 
-// Notes a win of the level that's open.
-pub fn Progress.record_win(edit self, rubs: Size) {
+pub fn Progress.record_win(edit self, index: Size, rubs: Size) {
+  require index < @level_count()
   claim @own == old @own and @level_index == old @level_index
-  claim @bests[@level_index] is some(best) and best <= rubs
+  claim @bests[index] is some(best) and best <= rubs
   claim every at, had in old @bests {
-    if at == @level_index and not (had is some(best) and best <= rubs) {
+    if at == index and not (had is some(best) and best <= rubs) {
       @bests[at] == rubs
     } else {
       @bests[at] == had
     }
   }
 
-  @bests[@level_index] = min(@bests[@level_index] else rubs, rubs)
+  @bests[index] = min(@bests[index] else rubs, rubs)
 }
 
 // Puts a level after the last, and opens it.

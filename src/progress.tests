@@ -12,7 +12,7 @@ test "there's room for twelve levels, and then for a replacement" {
 test "a win outlasts a new title, but not a new puzzle, even if the old one comes back" {
   var progress = Progress.new()
   progress.add(far_pad())
-  progress.record_win(2)
+  progress.record_win(progress.level_index, 2)
   progress.replace(far_pad("Renamed"))
   expect progress.bests[built_in_count] == 2
   progress.replace(far_pad(column: 1))
@@ -23,7 +23,7 @@ test "a win outlasts a new title, but not a new puzzle, even if the old one come
 test "deleting a level opens the one that moves up, or else the one before" {
   var progress = Progress.new()
   for title in ["One", "Two", "Three"] { progress.add(far_pad(title)) }
-  progress.record_win(3)
+  progress.record_win(progress.level_index, 3)
   progress.open(built_in_count + 1)
   progress.delete()
   expect progress.current().title == "Three" and progress.bests[built_in_count..] == [none, 3]
@@ -36,13 +36,12 @@ test "deleting a level opens the one that moves up, or else the one before" {
 test "a better win is unsaved, and so is a win of a level that's just like a saved one" {
   var saved = Progress.new()
   for _ in 0..2 { saved.add(far_pad()) }
-  saved.record_win(3)
+  saved.record_win(saved.level_index, 3)
   var later = copy saved
-  later.record_win(3)
+  later.record_win(later.level_index, 3)
   expect later.unsaved([saved]) == Unsaved {}
   (index, rubs) = each((built_in_count + 1, 2), (built_in_count, 3))
-  later.open(index)
-  later.record_win(rubs)
+  later.record_win(index, rubs)
   expect later.unsaved([saved]) == Unsaved { has_wins: true }
 }
 

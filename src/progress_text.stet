@@ -140,8 +140,7 @@ fn award(edit progress: Progress, wins: [Win]) {
         continue
       }
 
-      progress.open(candidate.index)
-      progress.record_win(wins[at].rubs)
+      progress.record_win(candidate.index, wins[at].rubs)
       is_awarded[at] = true
     }
   }

@@ -4,10 +4,9 @@ import ./testing/samples { far_pad, sample_text }
 // On level 15, with a star there and on level 3.
 fn sample() -> Progress {
   var progress = Progress.new()
-  progress.open(2)
-  progress.record_win(2)
+  progress.record_win(2, 2)
   progress.add(far_pad())
-  progress.record_win(2)
+  progress.record_win(progress.level_index, 2)
   progress
 }
 
@@ -50,7 +49,7 @@ test "a win stays, and the file opens, whatever number of rubs its level is give
   var progress = Progress.new()
   progress.add(far_pad(rubs: 6))
   used = each(2..=6)
-  progress.record_win(used)
+  progress.record_win(progress.level_index, used)
   progress.replace(far_pad(rubs: each(none, 2, 5)))
   expect progress.bests[built_in_count] == used and read(write(progress)) == progress
 }
@@ -82,10 +81,8 @@ fn random_progress(edit rng: random.Rng, has_twins: Bool) -> Progress {
   }
 
   for index in 0..progress.level_count() {
-    progress.open(index)
-    if rng.below(3) > 0 {
-      progress.record_win([progress.current().par, progress.current().rubs][rng.below(2)])
-    }
+    (par, rubs) = (progress.level(index).par, progress.level(index).rubs)
+    if rng.below(3) > 0 { progress.record_win(index, [par, rubs][rng.below(2)]) }
   }
 
   progress.open(rng.below(progress.level_count()))

@@ -172,7 +172,7 @@ fn two_states() -> (Progress, Progress) {
   var earlier = Progress.new()
   earlier.add(samples.far_pad())
   var later = copy earlier
-  later.record_win(2)
+  later.record_win(later.level_index, 2)
   (earlier, later)
 }
 

@@ -66,7 +66,7 @@ test "cutting out a twin that had a tick doesn't cost the other its star" {
   var progress = Progress.new()
   for rubs in [3, 2] {
     progress.add(far_pad())
-    progress.record_win(rubs)
+    progress.record_win(progress.level_index, rubs)
   }
 
   text = write(progress)
@@ -102,7 +102,7 @@ fn random_twins(edit rng: random.Rng) -> Progress {
   var progress = Progress.new()
   for _ in 0..2 + rng.below(7) {
     progress.add(far_pad(titles[rng.below(2)], [1, 5, 5][rng.below(3)], settings[rng.below(4)]))
-    if rng.below(3) > 0 { progress.record_win(2 + rng.below(5)) }
+    if rng.below(3) > 0 { progress.record_win(progress.level_index, 2 + rng.below(5)) }
   }
 
   progress.open(built_in_count + rng.below(progress.own.size))
