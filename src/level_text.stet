@@ -1,4 +1,5 @@
 // A level as plain text, as it's written in the file and passed between friends.
+import fnv
 import ./board { Square, Surface }
 import ./draft { Draft, Edit, Letter, letters, most_rows }
 import ./inspection
@@ -33,7 +34,9 @@ pub fn write(level: Level) -> Text {
   "level \"{level.title}\"\n{write_puzzle(level)}{setting}"
 }
 
-// Files hold a hash of this text for each win, so any change to it would lose those wins.
+pub fn fingerprint(level: Level) -> Text { fnv.hash_64(write_puzzle(level)).hex(16) }
+
+// Files hold the fingerprint of this text for each win, so any change to it would lose those wins.
 pub fn write_puzzle(level: Level) -> Text {
   var text = ""
   for row in level.board.squares().chunks(level.board.columns) {

@@ -1,41 +1,20 @@
 // The whole file as plain text: the level that's open, the wins, and then the player's levels.
 //
 // The wins are kept apart from the levels, so that a friend's level doesn't bring their star along.
-import fnv
-import ./level { Level, RubCount, most_rubs }
+import ./level { RubCount, most_rubs }
 import ./level_text { Damage, Line }
 import ./progress { Progress, built_in_count }
+import ./twins { Candidate, Description, NotedRubs, Win }
 
 // How the file refers to a level. Hand edits can renumber the player's levels, so those are known
-// by a fingerprint of their puzzle, and the rest of a description only tells twins apart.
+// by a description, which twins.stet matches to a level.
 type Mention = by_number(Int) | by_puzzle(Description)
 
-// The setting of the rubs is only given for a twin, and not even then in older files.
-data Description { number: Int, fingerprint: Text, setting: Text?, title: Text }
-
-// A level that a mention may mean. The likeliest is the least: the one with the fewest changes to
-// its title and its rubs, and then the one that has moved the shortest way.
-data Candidate { changes: Size = 0, distance: Int = 0, index: Size }
-
-Candidate is Ordered
-
-data Win { rubs: Int, candidates: List<Candidate> }
-
-fn fingerprint_of(level: Level) -> Text { fnv.hash_64(level_text.write_puzzle(level)).hex(16) }
-
-fn setting_of(level: Level) -> Text {
-  if level.chosen_rubs is some(count) { "{count}" } else { "automatic" }
-}
-
-fn is_setting(word: Str) -> Bool {
-  word == "automatic" or (word.parse_digits(10) is some(count) and RubCount.of(count) is not none)
-}
-
 pub fn write(progress: Progress) -> Text {
-  var text = "open {progress.level_index + 1}{identity(progress, progress.level_index)}\n"
+  var text = "open {progress.level_index + 1}{write_description(progress, progress.level_index)}\n"
   for index, best in progress.bests {
     if best is some(rubs) {
-      text.add("won {index + 1} in {rubs}{identity(progress, index)}\n")
+      text.add("won {index + 1} in {rubs}{write_description(progress, index)}\n")
     }
   }
 
@@ -43,19 +22,23 @@ pub fn write(progress: Progress) -> Text {
   text
 }
 
-fn identity(progress: Progress, index: Size) -> Text {
+// A built-in level needs only its number.
+fn write_description(progress: Progress, index: Size) -> Text {
   if index < built_in_count { return "" }
   level = progress.level(index)
-  is_twin = progress.own.count(other => other.has_puzzle_of(level)) > 1
-  setting = if is_twin { " rubs {setting_of(level)}" } else { "" }
-  " {fingerprint_of(level)}{setting} \"{level.title}\""
+  rubs = if twins.has_twin(progress, level) { " rubs {write_rubs(level.chosen_rubs)}" } else { "" }
+  " {level_text.fingerprint(level)}{rubs} \"{level.title}\""
+}
+
+fn write_rubs(chosen: RubCount?) -> Text {
+  if chosen is some(count) { "{count}" } else { "automatic" }
 }
 
 pub fn read(contents: [u8]) -> Progress fails Damage {
   lines = lines_of(contents)
   var progress = read_levels(lines.filter(line => not line.is_a("open") and not line.is_a("won")))
   wins = lines.filter(line => line.is_a("won")).map(line => read_win(progress, line))
-  award(edit progress, wins)
+  twins.award(edit progress, wins)
 
   match lines.filter(line => line.is_a("open")) {
     [] => progress.open(if progress.own.is_empty() { 0 } else { built_in_count })
@@ -107,7 +90,7 @@ fn read_win(progress: Progress, line: Line) -> Win fails Damage {
   found: List<Candidate> = match read_mention(number, words[4..], title) else fail wrong {
     :by_number(built_in) if built_in <= built_in_count => [Candidate { index: built_in - 1 }]
     :by_number(_) => fail wrong
-    :by_puzzle(described) => candidates(progress, described)
+    :by_puzzle(described) => twins.candidates(progress, described)
   }
 
   for candidate in found {
@@ -123,29 +106,6 @@ fn read_win(progress: Progress, line: Line) -> Win fails Damage {
   Win { rubs, candidates: found }
 }
 
-// The closest matches in the whole file are settled first, so that the win of a level that was
-// edited can't take the place of one that wasn't.
-fn award(edit progress: Progress, wins: [Win]) {
-  var matches = List<(Candidate, Size)>(), is_awarded = List.filled(wins.size, false)
-  for at, win in wins {
-    matches.append(win.candidates.map(candidate => (candidate, at)))
-  }
-
-  matches.sort()
-
-  // A win joins another on one level only if every level with its puzzle has one.
-  for may_join in [false, true] {
-    for (candidate, at) in matches {
-      if is_awarded[at] or (progress.bests[candidate.index] is not none and not may_join) {
-        continue
-      }
-
-      progress.record_win(candidate.index, wins[at].rubs)
-      is_awarded[at] = true
-    }
-  }
-}
-
 fn read_open(progress: Progress, line: Line) -> Size fails Damage {
   wrong = line.damage("This doesn't name a level to open, as in: open 3")
   (words, title) = line.words_and_title()
@@ -154,7 +114,7 @@ fn read_open(progress: Progress, line: Line) -> Size fails Damage {
     :by_number(known) if known <= progress.level_count() => known - 1
     :by_number(_) => fail wrong
     :by_puzzle(described) => {
-      candidates(progress, described).min()?.index
+      twins.candidates(progress, described).min()?.index
         else min(described.number, progress.level_count()) - 1
     }
   }
@@ -164,9 +124,9 @@ fn read_mention(digits: Str, rest: [Str], title: Str?) -> Mention? {
   number = try digits.parse_digits(10)
   if number < 1 { return none }
   if rest.is_empty() and title is none { return :by_number(number) }
-  setting: Text? = match rest {
-    [_] => none
-    [_, "rubs", word] if is_setting(word) => word
+  rubs: NotedRubs = match rest {
+    [_] => :unknown
+    [_, "rubs", word] => try read_rubs(word)
     else => return none
   }
 
@@ -175,19 +135,11 @@ fn read_mention(digits: Str, rest: [Str], title: Str?) -> Mention? {
     return none
   }
 
-  :by_puzzle(Description { number, fingerprint, setting, title: try title })
+  :by_puzzle(Description { number, fingerprint, rubs, title: try title })
 }
 
-// Lists the player's levels that have the puzzle.
-fn candidates(progress: Progress, described: Description) -> List<Candidate> {
-  var found = List<Candidate>()
-  for at, level in progress.own {
-    if fingerprint_of(level) != described.fingerprint { continue }
-    index = built_in_count + at
-    is_reset = described.setting is some(setting) and setting != setting_of(level)
-    changes = [level.title != described.title, is_reset].count(is_changed => is_changed)
-    found.push(Candidate { changes, distance: (index + 1 - described.number).abs(), index })
-  }
-
-  found
+fn read_rubs(word: Str) -> NotedRubs? {
+  if word == "automatic" { return :known(none) }
+  count = try RubCount.of(try word.parse_digits(10))
+  if word == write_rubs(count) { :known(count) } else { :respelled }
 }

@@ -105,7 +105,7 @@ test "each win stays with its puzzle, however the levels are shuffled, cut and r
   rng.shuffle(edit kept)
   var text = "{write(before).cut_text("\n\n").0}\n"
   for index in kept {
-    text.add(level_text.write(Level { ..before.level(index), title: "Level {rng.below(2)}" }))
+    text.add(level_text.write(level.Level { ..before.level(index), title: "Level {rng.below(2)}" }))
   }
 
   after = read(text)
