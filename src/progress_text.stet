@@ -64,21 +64,31 @@ fn lines_of(contents: [u8]) -> List<Line> fails Damage {
 }
 
 fn read_levels(lines: [Line]) -> Progress fails Damage {
-  var progress = Progress.new(), start = 0
-  while lines.get(start) is some(heading) {
-    if not heading.is_a("level") {
-      fail heading.damage("Outside a level, a line begins with open, won or level.")
+  if lines.first() is some(first) and not first.is_a("level") {
+    fail first.damage("Outside a level, a line begins with open, won or level.")
+  }
+
+  var progress = Progress.new(), rest = lines
+  while not rest.is_empty() {
+    (section, later) = cut_at_next_heading(rest)
+    level = level_text.read(section)
+    progress.add(level) catch _ {
+      fail section[0].damage("A file holds at most twelve levels.")
     }
 
-    end = start
-      + 1
-      + (lines[start + 1..].find_where(line => line.is_a("level")) else lines.size - start - 1)
-    level = level_text.read(lines[start..end])
-    progress.add(level) catch _ { fail heading.damage("A file holds at most twelve levels.") }
-    start = end
+    rest = later
   }
 
   progress
+}
+
+// Returns the lines of the first level, with its heading, and those of the levels after it.
+fn cut_at_next_heading(lines: [Line]) -> ([Line], [Line]) {
+  require not lines.is_empty()
+
+  body = lines[1..]
+  body_size = body.find_where(line => line.is_a("level")) else body.size
+  (lines[..1 + body_size], body[body_size..])
 }
 
 // A win of a puzzle that's no longer in the file has no candidates, and is dropped.
