@@ -53,6 +53,10 @@ pub table Surface | symbol: Char | is_metal: Bool {
   tray            | '#'          | true
 }
 
+pub fn Surface.from_symbol(symbol: Char) -> Surface? {
+  Surface.all.first_where(surface => surface.symbol == symbol)
+}
+
 pub type Board { pub readonly columns: Size, pub readonly rows: Size, surfaces: List<Surface> }
   where surfaces.size == columns * rows
 
@@ -64,9 +68,7 @@ pub fn Board.new(map: Str) -> Board {
   for line in lines {
     if line.size != columns { panic("a map's rows differ in length") }
     for symbol in line.chars {
-      surface = Surface.all.first_where(known => known.symbol == symbol)
-        else panic("a map has an unknown symbol")
-      surfaces.push(surface)
+      surfaces.push(Surface.from_symbol(symbol) else panic("a map has an unknown symbol"))
     }
   }
 

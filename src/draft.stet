@@ -1,20 +1,16 @@
 // A level that's being built or read from the file. It keeps to the limits on each part, but the
 // parts may not make a puzzle yet.
 import ./board { Board, Square, Surface }
-import ./level { Level, RubCount }
+import ./level { Level, RubCount, least_side, letters, most_columns, most_rows }
 import ./scene { Piece }
 import ./turn { Cloth }
-
-pub const letters: [Str; 4] = ["A", "B", "C", "D"]
 
 // A position in `letters`.
 pub type Letter = Size where it < 4
 
-pub const most_rows = 5
-
 // Why an edit can't be made.
 pub table Limit | message: Str {
-  table_size    | "A table is from 3 by 3 to 7 by 5."
+  table_size    | "A table is from {least_side} by {least_side} to {most_columns} by {most_rows}."
   off_table     | "That square isn't on the table."
   occupied      | "Two frogs can't share a square."
   no_frog       | "There's no frog here to charge."
@@ -112,7 +108,10 @@ fn is_title(text: Str) -> Bool {
 }
 
 fn Draft.resize(edit self, columns: Int, rows: Int) fails Limit {
-  if not (3 <= columns <= 7 and 3 <= rows <= most_rows) { fail Limit.table_size }
+  if not (least_side <= columns <= most_columns and least_side <= rows <= most_rows) {
+    fail Limit.table_size
+  }
+
   @board = @board.resized(columns, rows)
   for letter in 0..letters.size {
     if @frogs[letter] is some(frog) and not @board.has(frog.square) { @frogs[letter] = none }

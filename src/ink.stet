@@ -1,5 +1,6 @@
 // How frogs and charges are written and colored, wherever they appear.
 import extra/tui { Color, Run, Style }
+import ./level { letters }
 
 pub const quiet = Style { dim: true }
 pub const good = Style { color: :green, bold: true }
@@ -8,8 +9,6 @@ pub const warning = Style { color: :yellow }
 // The terminal's own red is too dark to show on foil or glass.
 pub const red: Color = :numbered(203)
 
-// A frog's pad has the same letter, in lower case.
-const frog_names: [Str; 4] = ["A", "B", "C", "D"]
 const frog_colors: [Color; 4] = [:numbered(119), :numbered(221), :numbered(213), :numbered(231)]
 
 // These colors are light, and the terminal may be too, so they bring a dark background with them.
@@ -17,7 +16,7 @@ fn on_dark(color: Color) -> Style { Style { color, background: :numbered(234), b
 
 pub fn frog_style(frog: Size) -> Style { on_dark(frog_colors[frog]) }
 
-pub fn frog_name(frog: Size) -> Run { Run { text: frog_names[frog], style: frog_style(frog) } }
+pub fn frog_name(frog: Size) -> Run { Run { text: letters[frog], style: frog_style(frog) } }
 
 pub fn charge_style(charge: Int) -> Style {
   color: Color = match charge.sign() {

@@ -1,7 +1,7 @@
 // Decides whether a draft makes a level. The workshop and the file both go through here.
 import ./board { Board, Square }
-import ./draft { Draft, letters }
-import ./level { Level }
+import ./draft { Draft }
+import ./level { Level, letters }
 import ./scene { Piece, Scene }
 import ./solver
 
@@ -78,6 +78,9 @@ pub fn inspect(draft: Draft) -> Level fails Fault {
 
   // The title is here too, since one in wide characters may not fit on the table's border.
   tip = "“{draft.title}” is one of your own levels."
+
+  // The solver needs a level to find the par of, but doesn't read its par or its rubs. So those are
+  // 0 until it has answered.
   puzzle = Level {
     title: draft.title,
     tip,

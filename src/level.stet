@@ -3,6 +3,14 @@ import ./board { Board, Square }
 import ./scene { Piece }
 import ./turn { Cloth }
 
+// The frogs' names, in order. A frog's pad has the same letter, in lower case.
+pub const letters: [Str; 4] = ["A", "B", "C", "D"]
+
+// The sizes that a table can have.
+pub const least_side = 3
+pub const most_columns = 7
+pub const most_rows = 5
+
 // The most rubs that any level allows.
 pub const most_rubs = 6
 

@@ -1,9 +1,9 @@
 // A level as plain text, as it's written in the file and passed between friends.
 import fnv
 import ./board { Square, Surface }
-import ./draft { Draft, Edit, Letter, letters, most_rows }
+import ./draft { Draft, Edit, Letter }
 import ./inspection
-import ./level { Level }
+import ./level { Level, letters, most_rows }
 import ./turn { Cloth }
 
 // A line of the file that isn't blank, without the space around it. Lines count from 1.
@@ -118,9 +118,7 @@ fn misfit(row: Line, reason: Str) -> Damage {
 fn read_row(line: Line) -> List<Surface> fails Damage {
   wrong = line.damage("A row has one of . = / # for each square, as in: row ..=/#")
   [_, symbols] = line.words() else fail wrong
-  symbols.char_list().map(symbol => {
-    Surface.all.first_where(surface => surface.symbol == symbol) else fail wrong
-  })
+  symbols.char_list().map(symbol => Surface.from_symbol(symbol) else fail wrong)
 }
 
 fn read_cloths(edit built: Draft, heading: Line, lines: [Line]) fails Damage {

@@ -5,6 +5,7 @@ import ./scene { Piece }
 import ./turn { Move }
 
 // Returns the fewest moves that take these frogs to their pads, or none if `rubs` aren't enough.
+// It doesn't read the level's own par or rubs, which a draft doesn't have yet.
 pub fn solve(level: Level, frogs: [Piece], rubs: Int) -> List<Move>? {
   var dead_ends = Map<List<Piece>, Int>()
   for allowed in 0..=rubs {

@@ -2,6 +2,7 @@
 import extra/term_ui as ui
 import extra/tui { Run, Style }
 import ./ink { words }
+import ./level { most_columns, most_rows }
 import ./picture { Picture }
 import ./save_file { Problem }
 import ./turn { Cloth }
@@ -10,8 +11,8 @@ pub const least_columns = 80
 pub const least_rows = 24
 
 // The largest level, with its border.
-pub const table_width = 7 * picture.square_width + 2
-pub const table_height = 5 * picture.square_height + 2
+pub const table_width = most_columns * picture.square_width + 2
+pub const table_height = most_rows * picture.square_height + 2
 
 // The two rows below the header. A save that failed takes the text's place.
 pub fn tip(text: Str, save_failure: Problem?) {

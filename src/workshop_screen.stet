@@ -7,6 +7,7 @@ import ./board { Direction, Surface }
 import ./draft { Draft }
 import ./ink { words }
 import ./keys
+import ./level { letters }
 import ./picture { Picture }
 import ./question_view
 import ./turn { Cloth }
@@ -108,7 +109,7 @@ fn handle_edit_keys(edit shop: Workshop) {
     if ui.is_pressed(:char(surface_key(surface))) { shop.apply(:lay(here, surface)) }
   }
 
-  for letter, name in draft.letters {
+  for letter, name in letters {
     if ui.is_pressed(:char(Char(name[0]))) { shop.apply(:toggle_frog(letter, here)) }
     if ui.is_pressed(:char(Char(name[0].lower_ascii()))) { shop.apply(:toggle_pad(letter, here)) }
   }
@@ -136,9 +137,9 @@ fn handle_edit_keys(edit shop: Workshop) {
 fn describe_cursor(shop: Workshop) -> Text {
   (board, here) = (shop.draft.board, shop.cursor)
   var things: List<Text> = [board.surface(here).name]
-  if shop.draft.frog_on(here) is some(letter) { things.push("frog {draft.letters[letter]}") }
+  if shop.draft.frog_on(here) is some(letter) { things.push("frog {letters[letter]}") }
   for letter, pad in shop.draft.pads {
-    if pad == here { things.push("{draft.letters[letter]}'s pad") }
+    if pad == here { things.push("{letters[letter]}'s pad") }
   }
 
   "The table is {board.columns} by {board.rows}. "
