@@ -74,16 +74,8 @@ spec fn Scene.joins(self, board: Board, pool: [Square], square: Square) -> Bool 
 pub fn Scene.pool(self, board: Board, start: Square) -> List<Square> {
   // A square is in the pool just when a chain of touches leads to it.
   claim every square: Square { result.has(square) == @are_joined(board, start, square) }
-  claim result.has(start)
 
-  // Nothing that touches the pool is left out.
-  claim every square in result {
-    every direction: Direction {
-      if @conducts(board, square, square.next(direction)) { result.has(square.next(direction)) }
-    }
-  }
-
-  // Nothing joins without touching what's already there.
+  // That leaves their order open: `start` is first, and each of the rest touches an earlier one.
   claim result[0] == start
   claim every at in 1..result.size { @joins(board, result[..at], result[at]) }
 

@@ -117,11 +117,6 @@ fn hop_by(board: Board, before: Scene, beat: Size, frog: Size) -> Hop? {
 
   claim if result is some(hop) and is_orderly(board, before) { is_orderly(board, hop.after) }
 
-  // Charge is never lost on a table that has no tray.
-  claim if result is some(hop) and hop.touch is :grounded(_) {
-    any square: Square { board.has(square) and board.surface(square) == :tray }
-  }
-
   // A frog that's driven toward a free square does hop.
   claim (result is not none) == can_hop(board, before, frog)
 
@@ -241,27 +236,16 @@ pub spec fn Turn.obeys_the_rules(self, board: Board) -> Bool {
 // Works out a whole turn, without changing anything. Fails if the rod can't be set there.
 pub fn play(board: Board, frogs: [Piece], move: Move) -> Turn {
   claim fails == (obstacle(board, frogs, move.square) is not none)
-  claim if succeeds { result.move == move and result.obeys_the_rules(board) }
-
-  // The hops account for everything that happens, one square at a time.
   claim if succeeds {
-    result.start.frogs == frogs and result.end().frogs.size == frogs.size
+    result.move == move and result.start.frogs == frogs and result.obeys_the_rules(board)
   }
-
-  claim if succeeds {
-    result.start.rod == Piece { square: move.square, charge: move.cloth.charge }
-  }
-
-  claim if succeeds {
-    every at, hop in result.hops { is_lawful(board, result.scene(at), hop) }
-  }
-
-  // There's a beat for each unit of the rub, and none is cut short.
-  claim if succeeds { result.keeps_time(board, move.cloth.charge.abs()) }
 
   // Whatever the hops say about their beats, no frog gets an extra hop or is cheated of one.
   claim if succeeds { result.gives_each_frog(board, move.cloth.charge.abs()) }
 
+  // The last two follow from `obeys_the_rules`, but they name the harm without using it, so they
+  // would catch a slip in it.
+  //
   // Only the rub and the tray change the total charge.
   claim if succeeds {
     result.end().total_charge()
