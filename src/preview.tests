@@ -1,8 +1,5 @@
 // What the preview shows of particular moves. screen.tests compares it with the rules for any move.
 import ./app { App }
-import ./ink
-import ./levels
-import ./turn { Move }
 import ./testing/player { Player, down, left }
 import ./testing/sight { panel_lines }
 
@@ -55,40 +52,4 @@ test "nothing is wiped off a rod that was left with 0" {
   _ = player.press("ddd\t\r")
   screen = player.press("asss\t")
   expect screen.contains("Total 0") and not screen.contains("Wiped")
-}
-
-test "in any game, the preview lists every hop and the frogs end up as its ghosts did" (
-  level_number: u8,
-  choices: [(u8, u8); 8],
-) {
-  var player = Player { app: App.new(level_number % levels.all.size) }
-  puzzle = player.app.game.level
-  squares = puzzle.board.squares()
-  for (place, cloth) in choices {
-    if player.app.game.is_won() { return }
-    move = Move {
-      square: squares[place % squares.size],
-      cloth: puzzle.cloths[cloth % puzzle.cloths.size],
-    }
-
-    before = player.press(player.keys_for(move))
-    turn_count = player.app.game.turns.size
-    after = player.press("\r")
-    listed = panel_lines(before)
-      .filter(line => not line.starts_with("Total") and not line.starts_with("Wiped"))
-    expect not before.contains("…")
-    if player.app.game.turns.size == turn_count {
-      expect listed.is_empty()
-      continue
-    }
-
-    taken = player.app.game.turns[turn_count]
-    expect listed.map(line => "{line.first_bytes(5)}")
-      == taken.hops.map(hop => "{ink.frog_name(hop.frog).text} {hop.direction.arrow}")
-    for at, frog in player.app.game.frogs() {
-      badge = ink.frog_name(at).text + ink.charge(frog.charge).text.pad_start(2)
-      expect after.contains("({badge})")
-      expect frog == taken.start.frogs[at] or before.contains("[{badge}]")
-    }
-  }
 }

@@ -67,6 +67,8 @@ fn signed(charge: Int) -> Text {
 
 const letters = ["A", "B", "C", "D"]
 
+fn hop_start(hop: Hop) -> Text { "{letters[hop.frog]} {sight.glyph(hop.direction)}" }
+
 fn hop_words(before: Scene, hop: Hop) -> Text {
   var changes = ""
   for at, frog in hop.after.frogs {
@@ -80,7 +82,7 @@ fn hop_words(before: Scene, hop: Hop) -> Text {
     :grounded(_) => " GND"
   }
 
-  "{letters[hop.frog]} {sight.glyph(hop.direction)}{touch}{changes}"
+  "{hop_start(hop)}{touch}{changes}"
 }
 
 // The totals are worked out from the rub and the tray, where the screen adds up what's left.
@@ -125,6 +127,13 @@ fn status_start(app: App) -> Text {
   if next.is_won() { "That gets every frog home" } else { "Press Enter to rub the rod" }
 }
 
+// The start of each row of the panel that has an arrow.
+fn hop_rows(screen: Str) -> List<Text> {
+  sight.panel_lines(screen)
+    .filter(line => Direction.all.any(direction => line.contains("{sight.glyph(direction)}")))
+    .map(line => "{line.first_bytes(5)}")
+}
+
 fn check_aiming(edit player: Player) {
   board = player.app.game.level.board
   seen = Sight.new(player.look(), board)
@@ -132,6 +141,10 @@ fn check_aiming(edit player: Player) {
   for square in board.squares() {
     expect (square, seen.tile(square)) == (square, aiming_tile(player.app, previewed, square))
   }
+
+  // Nothing is cut off, and each hop begins a row of its own.
+  expect not seen.text.contains("…")
+  expect hop_rows(seen.text) == (previewed?.hops.map(hop_start) else [])
 
   expect seen.supplies() == supplies_words(player.app)
   expect seen.status().starts_with(status_start(player.app))
@@ -143,7 +156,7 @@ fn check_aiming(edit player: Player) {
   }
 }
 
-// This is much quicker than typing the keys, which view.tests does.
+// This is much quicker than typing the keys, which the random games do.
 fn line_up(edit app: App, move: Move) {
   while app.aim.cloth != move.cloth { app.next_cloth() }
   while app.aim.square.column < move.square.column { app.move_rod(:right) }
@@ -162,6 +175,12 @@ fn allowed_moves(game: Game) -> List<Move> {
 
 fn check_move(edit player: Player, move: Move) {
   line_up(edit player.app, move)
+  check_aiming(edit player)
+}
+
+fn check_typed_move(edit player: Player, move: Move) {
+  _ = player.tap(player.keys_for(move))
+  expect player.app.aim == move
   check_aiming(edit player)
 }
 
@@ -277,11 +296,18 @@ fn check_random_game(take app: App, edit rng: random.Rng) {
   var player = Player { app }
   for _ in 0..12 {
     if player.app.game.is_won() or rng.below(6) == 0 { _ = player.press("u") }
-    check_move(edit player, moves[rng.below(moves.size)])
+    allowed = allowed_moves(player.app.game)
+    tried = moves[rng.below(moves.size)]
+    check_typed_move(edit player, tried)
+    if not allowed.has(tried) and not player.app.game.is_won() {
+      before = copy player.app.game
+      _ = player.tap("\r")
+      expect player.app.game == before
+    }
 
     // Most moves are refused, so the one that's taken is chosen from the others.
-    if rng.choice(allowed_moves(player.app.game)) is some(move) {
-      check_move(edit player, move)
+    if rng.choice(allowed) is some(move) {
+      check_typed_move(edit player, move)
       take_move(edit player, move)
     }
   }
