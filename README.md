@@ -1,16 +1,26 @@
 # Frogs and the Rubbed Rod
-A static electricity puzzle for the terminal, with fourteen levels and a workshop for twelve of your own. Get each paper frog onto the lily pad with its letter before your rubs run out. You can't touch the frogs. You can only rub a rod and set it down.
+This is a static electricity puzzle that you play in a terminal. Paper frogs sit on a tabletop, and you have to get each one onto the lily pad with its letter before your rubs run out. You can't touch the frogs. You can only rub a rod and set it down, to attract or repel them. There are fourteen levels, and a workshop where you can build twelve of your own.
+
+## Your first game
+You need Stet, and a UTF-8 terminal of at least 80 by 24. Color helps, but you can play without it. Run these commands in this folder to build the game and start a new one:
 
     stet build
-    tmp/main [FILE]
+    tmp/main tmp/first-game
 
-It needs a UTF-8 terminal of at least 80 by 24, and can be played without color.
+Level 1 has one frog, A, and its pad is two squares to its right. The rod starts at the top left.
+
+1. Press Down once and Right four times. The rod is now in A's row, beyond the pad, and the screen says "That gets every frog home. Press Enter!"
+2. Press Enter. A hops twice, and the screen says "Home in 1 rub. ★ Perfect!"
+3. Press Enter to go on to level 2, or `q` to quit.
+
+That game is saved in the file tmp/first-game, and the same command carries on with it. If you run `tmp/main` without naming a file, the game is kept in `.frogs` in your home folder.
 
 ## How to play
-- A rub gives the rod the cloth's charge, from -3 to +3, which replaces whatever was left on it. Set it anywhere but on metal, or on or beside a frog.
-- Frogs in its row or column hop once for each unit. Like charges hop away, and opposite or uncharged frogs hop closer. The edge, the rod and other frogs block a hop, and a rod with no charge left moves nothing.
+- Each turn is one rub. It gives the rod the cloth's charge, from -3 to +3, which replaces whatever was left on it. You can set the rod anywhere but on metal, or on or beside a frog. A move that isn't allowed, or that would make no frog hop, is refused and costs no rub.
+- Frogs in the rod's row or column hop once for each unit of the rub, even if the rod gives some away. Like charges hop away, and opposite or uncharged frogs hop closer. The edge, the rod and other frogs block a hop, and a rod with no charge left moves nothing.
+- The frogs hop in rounds, and the earliest letter that can hop goes first. A frog that's blocked still gets its hop if the way clears in that round.
 - A frog that lands beside another frog or the rod pools its charge with them. They share it evenly, and any remainder stays with the frog that landed.
-- Foil (`~~~`) pools the frogs on one strip. Glass (`/ /`) insulates whatever is on it. The tray (`###`) grounds everything that's joined to it.
+- Foil (`~~~`) pools the frogs on one strip. Glass (`/ /`) insulates a frog or the rod, which then touches nothing, not even a frog on the next square. The tray (`###`) grounds everything that's joined to it.
 
 Before you commit, the preview draws an arrow for every hop, and a ghost such as `[A+2]` where each frog will end up. The panel beside it lists the hops in order, with the charges that each one changes. Below them it says what the rub wipes off the rod, the total on the frogs and the rod after the turn, and what was grounded. Winning in the fewest rubs, which is the level's par, earns a star, and any other win earns a tick.
 
@@ -28,12 +38,10 @@ Before you commit, the preview draws an arrow for every hop, and a ghost such as
 | ? | Show the rules |
 | q | Quit. It asks first if you'd lose a level or a win |
 
-Enter or Space also skips the hopping. In case you're just too late, they do nothing for half a second after it ends by itself.
-
-To win the first level, press Down once, Right four times, and Enter.
+While the frogs are hopping, Enter or Space skips to the end and does nothing else. In case you're just too late, they do nothing for half a second after the hopping ends by itself.
 
 ## The workshop
-The draft is a copy of the level as it starts. The built-in levels never change.
+Press `e` to edit a draft, which is a copy of the level as it starts. The original is left as it is.
 
 | Key | What it does |
 |-|-|
@@ -50,22 +58,23 @@ The draft is a copy of the level as it starts. The built-in levels never change.
 | Enter | Check the draft and keep it |
 | Esc, q | Go back to the game, or quit. Both ask first if you'd lose edits |
 
-A draft is refused, with the reason, if:
-- there's no frog, a letter is skipped, or frogs and pads don't pair up
-- a pad isn't on wood, or two share a square
-- two frogs start out touching, side by side or through metal, or a charged frog starts out grounded
-- it's already won, can't be won in four rubs, or is set to fewer rubs than its par.
+A draft is refused, with the reason, in any of these cases:
+- There's no frog, a letter is skipped, or the frogs and pads don't pair up.
+- A pad isn't on wood, or two pads share a square.
+- Two frogs start out touching, side by side or through metal, or a charged frog starts out grounded.
+- It's already won, it can't be won in four rubs, or it's set to fewer rubs than its par.
 
-Otherwise it opens for play, after level 14, and allows the number of rubs that you set, which is shown at the top right of the workshop. Automatic is one more than its par. A draft of a built-in level starts automatic. A draft of one of your own starts with that level's setting, and can replace that level or be added. Replacing a level costs its star or tick, unless only the title or the rubs have changed.
+Otherwise it opens for play, after level 14, and allows the number of rubs that you set, which is shown at the top right of the workshop. Automatic is one more than its par. A draft of a built-in level starts automatic. A draft of one of your own starts with that level's setting, and can replace that level or be added. Replacing a level costs its star or tick if you've changed its puzzle, which is its table, frogs, pads and cloths. A new title or number of rubs costs nothing.
 
-## The file
-Your levels, each level's best win and the level that you're on are saved at each change, to FILE or else to `.frogs` in your home folder. If a save fails the screen says so, and the next change tries again. But if the file is edited while the game runs, the edit is left alone, and nothing more is saved until you quit and start the game again.
+## Saving
+Your levels, each level's best win and the level that you're on are saved at each change. If a save fails the screen says so, and the next change tries again. But if the file is edited while the game runs, the edit is left alone, and nothing more is saved until you quit and start the game again.
 
-If the last save failed, `q` tries once more. If you'd still lose a level or a win, it says so and asks, and only `y` quits. It doesn't ask about a deletion or the level that you're on, and Ctrl-C never asks. Either way, a game that ends unsaved says "not saved" on standard error, and then prints each of your levels that wasn't saved, for you to paste back.
+If the last save failed, `q` tries once more. If you'd still lose a level or a win, it says so and asks, and only `y` quits. It doesn't ask about a deletion or the level that you're on, and Ctrl-C never asks about anything. A game that ends unsaved says "not saved" on standard error, and then prints each of your levels that wasn't saved, for you to paste back.
 
-A second game on a file that's in use exits 1, by whatever path or symbolic link it names the file. The lock is an empty folder in /tmp, whose name begins with `frogs-lock-`, and can be left there. It keeps out games on the same computer, but not one that has a different /tmp. It can also miss a second game if a link is put in or taken out during the first. Neither game then writes over the other's saves. Those folders, FILE and `.frogs` are all that the program may read or edit. A `.lock` file that an earlier version left beside your file can be deleted.
+If the file can't be read, is damaged or holds a level that the workshop would refuse, the program says why, with the line if there is one, exits 1 and leaves it untouched.
 
-To add a friend's level, quit the game and paste it at the end of the file. A level is written like this:
+## Sharing levels
+The file is plain text. To add a friend's level, quit the game and paste it at the end of the file. A level is written like this:
 
     level "Over the Foil"
     row ......
@@ -86,11 +95,16 @@ To add a friend's level, quit the game and paste it at the end of the file. A le
 
 The `open` and `won` lines at the top are the game's own, so leave them out of what you send. They know your levels by a fingerprint of the puzzle, so you can reorder or rename levels, or change their rubs, and keep their stars.
 
-Twins are levels of yours with the same puzzle, and those lines tell them apart by title and rubs. Twins that differ in either keep their own marks through any one edit that renames a level, changes its rubs, reorders levels, or cuts or pastes a different puzzle. They may exchange marks if they're alike in both, if you change several things between one save and the next, or if the file was last saved by an earlier version, which didn't note their rubs. Even then, no win is dropped while a level with its puzzle has none.
+## Limits
+**The lock.** A second game on a file that's in use exits 1, by whatever path or symbolic link it names the file. The lock is an empty folder in /tmp, whose name begins with `frogs-lock-`, and can be left there. It keeps out games on the same computer, but not one that has a different /tmp. It can also miss a second game if a link is put in or taken out during the first. Neither game then writes over the other's saves. Those folders, the file that you name and `.frogs` are all that the program may read or edit. A `.lock` file that an earlier version left beside your file can be deleted.
 
-If the file can't be read, is damaged or holds a level that the workshop would refuse, the program says why, with the line if there is one, exits 1 and leaves it untouched.
+**Twins.** Twins are levels of yours with the same puzzle, and the `open` and `won` lines tell them apart by title and rubs. Twins that differ in either keep their own marks through any one edit that renames a level, changes its rubs, reorders levels, or cuts or pastes a different puzzle. They may exchange marks if they're alike in both, if you change several things between one save and the next, or if the file was last saved by an earlier version, which didn't note their rubs. Even then, no win is dropped while a level with its puzzle has none.
+
+**Pasting.** Damage in a level that you paste at the end of the file is reported at one of the pasted lines. The exception is a paste that has lost its heading and its cloths, and has only lines that would fit the level above. Those are read as part of that level, and if it's then refused, the line that's given is its heading.
 
 ## What's proved
+`stet prove` shows that the rules below hold for every input, and not just for those that a test tries.
+
 These hold on any table, for any turn that runs to its end.
 - **Charge.** A turn's total, on the frogs and the rod, is the total of the turn before, less what was wiped off the rod, plus the cloth's charge, less what was grounded. Over a whole game, the frogs hold what they began with and what the rubs gave, less what the tray took and what was left on the rod.
 - **Sharing.** When a frog lands, it shares equally with everything that it touches, directly or through a chain of touches, and keeps the remainder. No other charge changes. The tray takes it all just when the chain reaches it. Two metal squares touch if they're side by side. So do two frogs, or a frog and the rod, unless one is on glass.
@@ -115,20 +129,15 @@ Nothing is proved of the screen, the keyboard, the file or the solver, so it's o
 A level has a pad for each frog and at least one cloth, and its frogs start on separate squares of a rectangular table. A level that breaks this, like an index out of range or an overflow, is a panic and not a wrong answer.
 
 ## What's only tested
-- Whole turns match a separate, slow model, hop by hop, on random tables. That also tests how a map is read.
-- Every level can be won in its par and no sooner, and the solver behind the hints is right in every position that can be reached. Both are compared with trying every move, on the built-in levels. So are the par of random drafts, and the verdict that one can't be won in four rubs.
-- The screen is read back and compared with the rules: each square's surface, pad, frog, ghost, arrows, rod, cursor and sparks, and the list of hops, what was wiped off, the totals, the cloths, the rubs left and how the status line begins. That covers every move at each step of one win of each built-in level, every frame of that win, random games on those and on random levels, and each mix of hops that can enter one square.
-- The figures on the screen add up from each turn to the next, in random games with undo and restart.
-- The list of hops and the totals fit an 80 by 24 screen, and every charge fits its badge, for every move in every position that the built-in levels can reach. For any other level, every way that four frogs and the rod could share charge in six rubs is tried: a charge has one digit, and a hop fits one row once the word "pool" is left out, as it is when the list wouldn't fit otherwise.
-- Text stands out from its background with 16, 256 or full colors, on a light or a dark terminal, for every move at each step of one win of each built-in level, and in the workshop. Messages in the terminal's own green and yellow are left to its theme.
-- The half second after the hopping, to the millisecond, and that another key ends it and a skip has none.
-- The keys, in each form that terminals send them, and that any key but Ctrl-C and Ctrl-Z closes the page of rules and does nothing else. Alt with a key arrives as two keys, Esc and then that key.
-- The lit row and column and the stars, including a win of the whole game from the keyboard.
-- The workshop's keys, limits, questions and refusals, that its screen shows the draft after random edits, and that undo goes back through each.
-- The file reads back as it was written, with each level's rubs, and one from before rubs could be set opens as it did. Each win stays with its puzzle when levels are shuffled, cut or renamed by hand, or given fewer rubs than the win took. Twins keep their marks through one random edit of each kind, and no win is dropped through several while a twin has none.
-- Damage is refused with its line, and random damage in a level that's pasted at the end with one of the pasted lines. The exception is a paste that has lost its heading and cloths, and whose few lines would fit the level above: those are read as part of that level.
-- After random play while saves fail and recover, `q` asks just when the file lacks a level or a win, and just the missing levels are printed. With random keys and windows, a key answers a question only if all of it is on the screen.
-- On a simulated machine: a kill, a full or failing disk, a power cut at each step of a save, several games on one file, and an edit while the game runs. The built program refuses a second game too, through a link and after an edit.
-- The built program checks the slowest level that a search could find within two seconds. A release build takes about 0.03 s. With six rubs, the slowest hint on that level takes about a second.
+`stet test --scripts` runs these tests.
+- **Turns.** Whole turns are compared with a separate, slow model, hop by hop, on random tables. That also tests how a map is read.
+- **Par and hints.** The solver is compared with trying every move, in every position that the built-in levels can reach, and for the par of random drafts. So each level is tested to be winnable in its par and no sooner.
+- **The screen.** The table, the panel, the cloths, the rubs left and the start of the status line are read back and compared with the rules. That covers every move at each step of one win of each built-in level, every frame of that win, and random games on built-in and random levels. The figures on the screen are tested to add up from each turn to the next, and the stars to be over the right levels.
+- **Room and color.** The list of hops and every charge fit an 80 by 24 screen, for every move that the built-in levels can reach, and for every way that four frogs and the rod could share charge in six rubs. A list that wouldn't fit leaves out the word "pool". Text stands out from its background with 16, 256 or full colors, on a light or a dark terminal, though messages in the terminal's own green and yellow are left to its theme.
+- **The keys.** Each key is tried in each form that terminals send it, and the whole game is won from the keyboard. The half second after the hopping is tested to the millisecond. With random keys and windows, a key answers a question only if all of it is on the screen.
+- **The workshop.** Its keys, limits, questions and refusals are tested. After random edits its screen shows the draft, and undo goes back through each.
+- **The file.** It reads back as it was written, and files from earlier versions open as they did. Wins stay with their puzzles through random hand edits, and random damage is refused with its line, within the limits above.
+- **Saving and quitting.** A simulated machine tries a kill, a full or failing disk, a power cut at each step of a save, several games on one file, and an edit while the game runs. After random play while saves fail and recover, `q` asks just when the file lacks a level or a win, and just the missing levels are printed.
+- **The built program.** It refuses a second game, through a link and after an edit too. It checks the slowest level that a search could find within two seconds. A release build takes about 0.03 s for that, and about a second for the slowest hint on that level with six rubs.
 
 Only a reader can check that the levels' tips and the page of rules describe the rules correctly.
