@@ -1,4 +1,5 @@
 import random
+import ./level { Level }
 import ./testing/samples { far_pad, sample_text }
 
 // On level 15, with a star there and on level 3.
@@ -105,7 +106,7 @@ test "each win stays with its puzzle, however the levels are shuffled, cut and r
   rng.shuffle(edit kept)
   var text = "{write(before).cut_text("\n\n").0}\n"
   for index in kept {
-    text.add(level_text.write(level.Level { ..before.level(index), title: "Level {rng.below(2)}" }))
+    text.add(level_text.write(Level { ..before.level(index), title: "Level {rng.below(2)}" }))
   }
 
   after = read(text)
