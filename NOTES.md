@@ -11,7 +11,7 @@
 8. Every level that I can open, built or pasted, can be won within its rubs, in its par and no sooner.
 9. An Enter that I meant as a skip, if it's no more than half a second late, never spends a rub or leaves the level.
 10. A star or tick stays with the puzzle that earned it, whatever I add, replace, delete or paste. Renaming or reordering my levels by hand never loses one.
-11. Nothing that was saved, by this version or an earlier one, is lost or changed unless I delete or replace it.
+11. Nothing that was saved is lost, unless I delete or replace it. That goes for a file from an earlier version too, which opens with the same levels, rubs, stars and ticks.
 12. The built-in levels never change.
 13. `q` never loses a level, a win or an edit without asking, and a key never answers a question that I can't see.
 14. Damage in a level that's pasted at the end of a sound file is reported at one of the pasted lines. The exception is a paste that has lost its heading and its cloths, and has only lines that would fit the level above, such as a frog, a pad or `rubs`. That's just what a hand edit of that level would make, so it's read as one, and if the level is then refused, its heading is given.
